@@ -4,6 +4,9 @@
 
 pub module
 
+part text
+
+import decimal
 import ./digits { count_digits, power_of_ten }
 
 // The most digits that a number can have. A product of two such numbers fits in an i128.
@@ -27,11 +30,12 @@ Number is Equal
 
 pub const zero: Number = Number { coefficient: 0, exponent: 0 }
 
-pub type Problem = too_many_digits | overflow | underflow
+pub type Problem = malformed | too_many_digits | overflow | underflow
 
 Problem is Shown {
   fn text(self) -> Text {
     match self {
+      :malformed => "the text isn't a decimal number"
       :too_many_digits => "the number needs more digits than the precision allows"
       :overflow => "the number's exponent is above {max_exponent}"
       :underflow => "the number's exponent is below {min_exponent}"

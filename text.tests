@@ -1,0 +1,99 @@
+import random
+import ./samples { any_number }
+
+fn parts(text: Str) -> (Int, Int) {
+  number = Number.parse(text)
+  (number.coefficient, number.exponent)
+}
+
+test parts {
+  "2.50"                        => (250, -2)
+  "-0.0010"                     => (-10, -4)
+  "+7"                          => (7, 0)
+  ".5"                          => (5, -1)
+  "5."                          => (5, 0)
+  "1200"                        => (1200, 0)
+  "1.20E+3"                     => (120, 1)
+  "0.000"                       => (0, -3)
+  "-0.0"                        => (0, -1)
+  "0000000000000000000012.5"    => (125, -1)
+  "999999999.999999999"         => (999_999_999_999_999_999, -9)
+  "1e0000000000000000000000002" => (1, 2)
+}
+
+fn printed(coefficient: Int, exponent: Int) -> Text { "{Number.new(coefficient, exponent)}" }
+
+test printed {
+  370, -2  => "3.70"
+  -370, -3 => "-0.370"
+  1, -7    => "0.0000001"
+  0, -4    => "0.0000"
+  0, 0     => "0"
+  1200, 0  => "1200"
+  12, 2    => "1.2e3"
+  0, 2     => "0e2"
+  10, -19  => "0.0000000000000000010"
+  -10, -20 => "-1.0e-19"
+}
+
+test "malformed text is refused" {
+  text = each(
+    "",
+    " ",
+    "-",
+    "+",
+    ".",
+    "-.",
+    "e5",
+    ".e5",
+    "1e",
+    "1e+",
+    "1e1.5",
+    "1e5e5",
+    "1.2.3",
+    "--1",
+    "+-1",
+    "1-",
+    " 1",
+    "1 ",
+    "1\n",
+    "1,000",
+    "1_000",
+    "2.5g",
+    "0x10",
+    "NaN",
+    "inf",
+    "１",
+    "−1",
+    "1234567890123456789012345x",
+  )
+
+  expect Number.parse(text) fails :malformed
+}
+
+test "text that can't be held exactly is refused" {
+  expect Number.parse("1234567890123456789") fails :too_many_digits
+  expect Number.parse("1.000000000000000000") fails :too_many_digits
+  expect Number.parse(each("1e1000", "10e999", "1e99999999999999999999999")) fails :overflow
+  expect Number.parse(each("1e-1000", "0.1e-999", "1e-99999999999999999999999")) fails :underflow
+}
+
+test "an exponent can make up for any run of leading zeros" {
+  expect parts("0.{"0".repeat(5000)}25e5001") == (25, -1)
+}
+
+test "a printed number reads back the same at every exponent" {
+  coefficient = each(0, 1, -10, 100_000_000_000_000_000, -999_999_999_999_999_999)
+  for first_place in -999..=999 {
+    number = Number.new(coefficient, first_place - "{coefficient.abs()}".size + 1)
+    expect Number.parse("{number}") == number
+  }
+}
+
+test "any printed number reads back the same" (seed: u64) {
+  var rng = random.new(seed)
+  for _ in 0..100 {
+    number = any_number(edit rng)
+    expect Number.parse("{number}") == number
+  }
+}
