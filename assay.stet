@@ -1,13 +1,15 @@
 // Decimal floating-point arithmetic that gets the figures a technician would get on paper.
 //
-// A Number keeps its trailing zeros.
+// A Number keeps its trailing zeros. A Context does the arithmetic, at a working precision, and
+// remembers whether rounding has changed a value.
 
 pub module
 
-part text
+part context, text
 
 import decimal
-import ./digits { count_digits, power_of_ten }
+import ./digits { count_digits, power_of_ten, wide_power_of_ten }
+import ./rounding { Rounded }
 
 // The most digits that a number can have. A product of two such numbers fits in an i128.
 pub const max_precision = 18

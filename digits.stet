@@ -9,10 +9,25 @@ fn make_powers() -> [Int; 19] {
   table
 }
 
+// All those that fit in an i128.
+const wide_powers: [i128; 39] = make_wide_powers()
+
+fn make_wide_powers() -> [i128; 39] {
+  var table = [i128(1); 39]
+  for n in 1..39 { table[n] = table[n - 1] * 10 }
+  table
+}
+
 pub fn power_of_ten(n: Int) -> Int {
   require 0 <= n <= 18
 
   powers[n]
+}
+
+pub fn wide_power_of_ten(n: Int) -> i128 {
+  require 0 <= n <= 38
+
+  wide_powers[n]
 }
 
 // Zero counts as one digit.
@@ -24,4 +39,13 @@ pub fn count_digits(magnitude: Int) -> Int {
   odd = magnitude | 1
   estimate = (odd.bit_width() * 1233) >> 12
   estimate + Int(odd >= power_of_ten(estimate))
+}
+
+pub fn count_wide_digits(magnitude: i128) -> Int {
+  require magnitude >= 0
+
+  high = Int(magnitude >> 64)
+  width = if high == 0 { (u64.wrap(magnitude) | 1).bit_width() } else { 64 + high.bit_width() }
+  estimate = (width * 1233) >> 12
+  estimate + Int((magnitude | 1) >= wide_power_of_ten(estimate))
 }

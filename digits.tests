@@ -9,3 +9,16 @@ test "the count of digits is right at both ends of each bit width" {
   n = each(0, lowest, lowest - 1 + lowest)
   expect count_digits(n) == "{n}".size
 }
+
+test "the count of wide digits changes at each power of ten" {
+  n = each(1..=38)
+  power = wide_power_of_ten(n)
+  expect "{power}" == "1{"0".repeat(n)}"
+  expect count_wide_digits(power - 1) == n and count_wide_digits(power) == n + 1
+}
+
+test "the count of wide digits is right at both ends of each bit width" {
+  lowest = i128(1) << each(0..=126)
+  n = each(i128(0), lowest, lowest - 1 + lowest)
+  expect count_wide_digits(n) == "{n}".size
+}

@@ -18,3 +18,44 @@ pub fn compare(a: Figure, b: Figure) -> Int {
   exponent = min(a.exponent, b.exponent)
   a.down_to(exponent).compare(b.down_to(exponent))
 }
+
+pub type Answer = exact(Figure) | inexact(Figure) | overflow | underflow
+
+fn length(digits: Integer) -> Int { digits.abs().decimal().size }
+
+// Rounds numerator / denominator to a whole number, which stands at the given exponent.
+fn to_whole(numerator: Integer, denominator: Integer, exponent: Int) -> Answer {
+  digits = numerator.div_rounded(denominator, :half_even) else panic("the denominator isn't 0")
+  rounded = Figure { digits, exponent }
+  if digits.mul(denominator) == numerator { :exact(rounded) } else { :inexact(rounded) }
+}
+
+// Drops as few digits as it can. Each try starts again from the full figure.
+fn to_precision(full: Figure, precision: Int) -> Answer {
+  var dropped = max(length(full.digits) - precision, 0)
+  loop {
+    answer = to_whole(full.digits, ten_to(dropped), full.exponent + dropped)
+    if answer is :exact(kept) | :inexact(kept) and length(kept.digits) <= precision {
+      return in_range(answer)
+    }
+
+    dropped += 1
+  }
+}
+
+fn in_range(answer: Answer) -> Answer {
+  :exact(kept) | :inexact(kept) = answer else return answer
+  if kept.digits.is_zero() { return :exact(figure(0, kept.exponent.clamp(-999, 999))) }
+
+  first_place = kept.exponent + length(kept.digits) - 1
+  if first_place > 999 { :overflow } else if first_place < -999 { :underflow } else { answer }
+}
+
+pub fn add(a: Figure, b: Figure, precision: Int) -> Answer {
+  exponent = min(a.exponent, b.exponent)
+  to_precision(Figure { digits: a.down_to(exponent).add(b.down_to(exponent)), exponent }, precision)
+}
+
+pub fn subtract(a: Figure, b: Figure, precision: Int) -> Answer {
+  add(a, Figure { ..b, digits: b.digits.neg() }, precision)
+}

@@ -1,0 +1,74 @@
+// Arithmetic at a working precision.
+//
+// Each operation uses all the digits of its operands, even if they have more than the precision,
+// and rounds once. One that fails leaves the flag as it was.
+
+part of assay
+
+// How many significant digits a result may have.
+pub type Precision = Int where 1 <= it <= max_precision
+
+// The precision can be changed between operations. The flag is raised when rounding changes a
+// value, and only `clear_inexact` lowers it.
+pub type Context { pub precision: Precision, pub readonly is_inexact: Bool }
+
+pub fn Context.new(precision: Precision) -> Context { Context { precision, is_inexact: false } }
+
+pub fn Context.clear_inexact(edit self) { @is_inexact = false }
+
+// The sum has as many places as the finer of the two, if the precision has room for them.
+pub inline fn Context.add(edit self, a: Number, b: Number) -> Number fails Problem {
+  if a.exponent == b.exponent {
+    return @round_once(a.coefficient + b.coefficient, a.exponent)
+  }
+
+  (coarse, fine) = if a.exponent > b.exponent { (a, b) } else { (b, a) }
+  gap = coarse.exponent - fine.exponent
+  if gap > max_precision { return @add_far_apart(coarse, fine) }
+  @round_once(i128(coarse.coefficient) * power_of_ten(gap) + fine.coefficient, fine.exponent)
+}
+
+pub inline fn Context.subtract(edit self, a: Number, b: Number) -> Number fails Problem {
+  @add(a, Number { coefficient: -b.coefficient, exponent: b.exponent })
+}
+
+// Adds two numbers whose exact sum may be too long for an i128.
+fn Context.add_far_apart(edit self, coarse: Number, fine: Number) -> Number fails Problem {
+  if coarse.coefficient == 0 { return @round_once(fine.coefficient, fine.exponent) }
+
+  // The coarse number is written out to at most 37 digits. If that doesn't reach the fine one's
+  // last place, then the fine one is less than half of any digit that will be kept, and only its
+  // sign can affect the rounding.
+  gap = coarse.exponent - fine.exponent
+  shift = min(gap, 37 - count_digits(coarse.coefficient.abs()))
+  tail = if shift == gap { fine.coefficient } else { fine.coefficient.sign() }
+  @round_once(wide_power_of_ten(shift) * coarse.coefficient + tail, coarse.exponent - shift)
+}
+
+inline fn Context.round_once(edit self, exact: i128, exponent: Int) -> Number fails Problem {
+  @accept(rounding.to_precision(exact, exponent, @precision))
+}
+
+// Checks a result's range, and then raises the flag if it's inexact.
+inline fn Context.accept(edit self, rounded: Rounded) -> Number fails Problem {
+  Rounded { coefficient, exponent, is_inexact } = rounded
+
+  // Away from the edges of the range, there's no need to count the digits.
+  number = if min_exponent <= exponent <= max_exponent - max_precision {
+    Number { coefficient, exponent }
+  } else {
+    near_edge(coefficient, exponent)
+  }
+
+  @is_inexact = @is_inexact | is_inexact
+  number
+}
+
+// A zero is neither too large nor too small, so it takes the nearest exponent that's in range.
+fn near_edge(coefficient: Int, exponent: Int) -> Number fails Problem {
+  if coefficient == 0 {
+    return Number.new(0, exponent.clamp(min_exponent, max_exponent))
+  }
+
+  Number.new(coefficient, exponent)
+}

@@ -1,0 +1,137 @@
+import random
+import ./longhand { Answer }
+import ./samples { any_number, on_paper }
+
+table Operation | symbol: Str {
+  add           | "+"
+  subtract      | "-"
+}
+
+fn Context.apply(edit self, operation: Operation, a: Number, b: Number) -> Number {
+  match operation {
+    :add => @add(a, b)
+    :subtract => @subtract(a, b)
+  }
+}
+
+fn by_longhand(operation: Operation, a: Number, b: Number, precision: Precision) -> Answer {
+  match operation {
+    :add => longhand.add(on_paper(a), on_paper(b), precision)
+    :subtract => longhand.subtract(on_paper(a), on_paper(b), precision)
+  }
+}
+
+// Prints what a call gives in a fresh context.
+fn outcome(precision: Precision, call: fn(edit Context) -> Number fails Problem) -> Text {
+  var context = Context.new(precision)
+  number = call(edit context) catch problem { return problem.name }
+  if context.is_inexact { "{number} inexact" } else { "{number}" }
+}
+
+// Works out a sum such as "2.50 + 1.20".
+fn work(precision: Precision, sum: Str) -> Text {
+  [a, symbol, b] = sum.words().list() else panic("a sum has three words")
+  operation = Operation.all.first_where(o => o.symbol == symbol) else panic("no such symbol")
+  outcome(precision, (edit context) => context.apply(operation, Number.parse(a), Number.parse(b)))
+}
+
+test "sums keep their trailing zeros" {
+  expect work(9, "2.50 + 1.20") == "3.70"
+  expect work(9, "12 + 0.000") == "12.000"
+  expect work(9, "25.1040 - 25.1040") == "0.0000"
+  expect work(9, "1.3 - 2.07") == "-0.77"
+  expect work(9, "0e50 + 1.50") == "1.50"
+}
+
+test "a tie goes to the even digit, whatever the sign" {
+  expect work(3, "1.00 + 0.005") == "1.00 inexact"
+  expect work(3, "1.01 + 0.005") == "1.02 inexact"
+  expect work(3, "-1.00 - 0.005") == "-1.00 inexact"
+  expect work(3, "-1.01 - 0.005") == "-1.02 inexact"
+  expect work(3, "9.99 + 0.005") == "10.0 inexact"
+}
+
+test "a sum is rounded once, and its operands never" {
+  expect work(3, "1.01 + 0.0049") == "1.01 inexact"
+  expect work(3, "1.0049 + 0.0002") == "1.01 inexact"
+  expect work(3, "1000.0004 - 1000.0001") == "0.0003"
+}
+
+test "dropping zeros isn't inexact" {
+  expect work(3, "2.5000 + 1.2000") == "3.70"
+  expect work(18, "1 + 0e-900") == "1.00000000000000000"
+}
+
+test "a far smaller number still breaks a tie and raises the flag" {
+  expect work(2, "1.25 + 1e-900") == "1.3 inexact"
+  expect work(2, "1.35 - 1e-900") == "1.3 inexact"
+  expect work(18, "1 - 1e-900") == "1.00000000000000000 inexact"
+  expect work(18, "1 - 5.00000000000000001e-19") == "0.999999999999999999 inexact"
+  expect work(18, "1 - 5.00000000000000000e-19") == "1.00000000000000000 inexact"
+}
+
+test "a sum can leave the range" {
+  expect work(3, "9.99e999 + 4e996") == "9.99e999 inexact"
+  expect work(3, "9.99e999 + 5e996") == "overflow"
+  expect work(3, "1.1e-999 - 1.0e-999") == "underflow"
+  expect work(3, "1.1e-999 - 1.1e-999") == "0e-999"
+}
+
+test "the flag stays up until it's cleared" {
+  var context = Context.new(2)
+  one = Number.parse("1")
+  _ = context.add(one, Number.parse("0.01"))
+  _ = context.add(one, one)
+  expect context.is_inexact
+  context.clear_inexact()
+  _ = context.add(one, one)
+  expect not context.is_inexact
+}
+
+// Makes one call, and checks both its result and the flag against the longhand answer.
+fn expect_answer(
+  edit context: Context,
+  answer: Answer,
+  call: fn(edit Context) -> Number fails Problem,
+) {
+  was_inexact = context.is_inexact
+  match answer {
+    :exact(figure) | :inexact(figure) => expect on_paper(call(edit context)) == figure
+    :overflow => expect call(edit context) fails :overflow
+    :underflow => expect call(edit context) fails :underflow
+  }
+
+  expect context.is_inexact == (was_inexact or answer is :inexact(_))
+}
+
+fn expect_longhand(edit context: Context, operation: Operation, a: Number, b: Number) {
+  answer = by_longhand(operation, a, b, context.precision)
+  expect_answer(edit context, answer, (edit it) => it.apply(operation, a, b))
+}
+
+test "every operation agrees with longhand" (seed: u64) {
+  var rng = random.new(seed), context = Context.new(18)
+  for _ in 0..50 {
+    a = any_number(edit rng)
+    b = any_number(edit rng)
+    for operation in Operation.all {
+      context.precision = min(1 + rng.below(24), 18)
+      if rng.chance(0.8) { context.clear_inexact() }
+      expect_longhand(edit context, operation, a, b)
+    }
+  }
+}
+
+test "awkward digits agree with longhand at every gap between their exponents" {
+  awkward = [0, 1, 25, 500_000_000_000_000_000, 500_000_000_000_000_001, 999_999_999_999_999_999]
+  precision = each(1, 17, 18)
+  a = Number.new(awkward[each(0..awkward.size)], 0)
+  for digits in awkward {
+    for gap in 0..40 {
+      for operation in Operation.all {
+        var context = Context.new(precision)
+        expect_longhand(edit context, operation, a, Number.new(digits, -gap))
+      }
+    }
+  }
+}

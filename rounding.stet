@@ -1,0 +1,60 @@
+// Rounds exact results, half to even. It knows nothing of the exponent's range or of the flag.
+
+import ./digits { count_wide_digits, power_of_ten }
+
+// The value coefficient * 10^exponent, and whether that differs from the exact result.
+pub data Rounded { coefficient: Int, exponent: Int, is_inexact: Bool }
+
+// Rounds exact * 10^exponent to at most `precision` digits. `exact` has at most 37.
+pub inline fn to_precision(exact: i128, exponent: Int, precision: Int) -> Rounded {
+  limit = power_of_ten(precision)
+  if -limit < exact < limit {
+    return Rounded { coefficient: Int(exact), exponent, is_inexact: false }
+  }
+
+  shorten(exact, exponent, precision)
+}
+
+fn shorten(exact: i128, exponent: Int, precision: Int) -> Rounded {
+  var magnitude = exact.abs()
+  dropped = count_wide_digits(magnitude) - precision
+  if dropped > 18 {
+    magnitude = cut_to_odd(magnitude, power_of_ten(dropped - 18))
+  }
+
+  from_quotient(exact < 0, magnitude, power_of_ten(min(dropped, 18)), exponent + dropped, precision)
+}
+
+// Drops digits that are too far down to matter, except in whether they were all zeros. If they
+// weren't, the result is odd, so the rounding that follows can't take it for exact or for a tie.
+fn cut_to_odd(magnitude: i128, unit: Int) -> i128 {
+  (magnitude / unit) | Int(magnitude % unit != 0)
+}
+
+// Rounds dividend / divisor * 10^exponent, where the whole quotient has at most `precision` digits.
+pub inline fn from_quotient(
+  is_negative: Bool,
+  dividend: i128,
+  divisor: Int,
+  exponent: Int,
+  precision: Int,
+) -> Rounded {
+  (quotient, remainder) = u64(dividend >> 64).div_wide(u64.wrap(dividend), u64(divisor))
+  nearest = half_to_even(Int(quotient), Int(remainder), divisor)
+
+  // 9.99 can round up to 10.00, which has a zero too many.
+  has_carried = nearest == power_of_ten(precision)
+  magnitude = if has_carried { power_of_ten(precision - 1) } else { nearest }
+
+  Rounded {
+    coefficient: if is_negative { -magnitude } else { magnitude },
+    exponent: exponent + Int(has_carried),
+    is_inexact: remainder != 0,
+  }
+}
+
+// Returns the whole number that's nearest to quotient + remainder / divisor.
+fn half_to_even(quotient: Int, remainder: Int, divisor: Int) -> Int {
+  // An odd quotient tips a tie upward, with no branch to mispredict.
+  quotient + Int(remainder + quotient % 2 > divisor - remainder)
+}
