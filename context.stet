@@ -45,6 +45,11 @@ fn Context.add_far_apart(edit self, coarse: Number, fine: Number) -> Number fail
   @round_once(wide_power_of_ten(shift) * coarse.coefficient + tail, coarse.exponent - shift)
 }
 
+// The product has as many places as the two have together, if the precision has room for them.
+pub inline fn Context.multiply(edit self, a: Number, b: Number) -> Number fails Problem {
+  @round_once(i128(a.coefficient) * b.coefficient, a.exponent + b.exponent)
+}
+
 inline fn Context.round_once(edit self, exact: i128, exponent: Int) -> Number fails Problem {
   @accept(rounding.to_precision(exact, exponent, @precision))
 }

@@ -5,12 +5,14 @@ import ./samples { any_number, on_paper }
 table Operation | symbol: Str {
   add           | "+"
   subtract      | "-"
+  multiply      | "*"
 }
 
 fn Context.apply(edit self, operation: Operation, a: Number, b: Number) -> Number {
   match operation {
     :add => @add(a, b)
     :subtract => @subtract(a, b)
+    :multiply => @multiply(a, b)
   }
 }
 
@@ -18,6 +20,7 @@ fn by_longhand(operation: Operation, a: Number, b: Number, precision: Precision)
   match operation {
     :add => longhand.add(on_paper(a), on_paper(b), precision)
     :subtract => longhand.subtract(on_paper(a), on_paper(b), precision)
+    :multiply => longhand.multiply(on_paper(a), on_paper(b), precision)
   }
 }
 
@@ -75,6 +78,32 @@ test "a sum can leave the range" {
   expect work(3, "9.99e999 + 5e996") == "overflow"
   expect work(3, "1.1e-999 - 1.0e-999") == "underflow"
   expect work(3, "1.1e-999 - 1.1e-999") == "0e-999"
+}
+
+test "a product has the places of both factors" {
+  expect work(9, "2.50 * 1.20") == "3.0000"
+  expect work(9, "-0.5 * 0.00") == "0.000"
+  expect work(3, "2.50 * 1.20") == "3.00"
+}
+
+test "a product is rounded once, from all 36 of its digits" {
+  expect work(2, "2.5 * 0.5") == "1.2 inexact"
+  expect work(2, "2.7 * -0.5") == "-1.4 inexact"
+  expect work(18, "999999999999999999 * 999999999999999999") == "9.99999999999999998e35 inexact"
+
+  // These are 3.5 less 3.5e-32, 2.5 plus 5e-18, and 1 less 1e-34.
+  expect work(1, "3.50000000000000035 * 0.9999999999999999") == "3 inexact"
+  expect work(1, "1.66666666666666667 * 1.50000000000000000") == "3 inexact"
+  expect work(1, "1.00000000000000001 * 0.99999999999999999") == "1 inexact"
+}
+
+test "a product can leave the range, unless it's zero" {
+  expect work(9, "1e500 * 1e499") == "1e999"
+  expect work(9, "1e500 * -1e500") == "overflow"
+  expect work(9, "1e-500 * 1e-500") == "underflow"
+  expect work(2, "9.99e-500 * 1e-500") == "1.0e-999 inexact"
+  expect work(9, "0e500 * 1e500") == "0e999"
+  expect work(9, "0e-500 * 1e-500") == "0e-999"
 }
 
 test "the flag stays up until it's cleared" {

@@ -59,3 +59,8 @@ pub fn add(a: Figure, b: Figure, precision: Int) -> Answer {
 pub fn subtract(a: Figure, b: Figure, precision: Int) -> Answer {
   add(a, Figure { ..b, digits: b.digits.neg() }, precision)
 }
+
+pub fn multiply(a: Figure, b: Figure, precision: Int) -> Answer {
+  product = Figure { digits: a.digits.mul(b.digits), exponent: a.exponent + b.exponent }
+  to_precision(product, precision)
+}
