@@ -32,7 +32,7 @@ Number is Equal
 
 pub const zero: Number = Number { coefficient: 0, exponent: 0 }
 
-pub type Problem = malformed | too_many_digits | overflow | underflow
+pub type Problem = malformed | too_many_digits | overflow | underflow | division_by_zero
 
 Problem is Shown {
   fn text(self) -> Text {
@@ -41,6 +41,7 @@ Problem is Shown {
       :too_many_digits => "the number needs more digits than the precision allows"
       :overflow => "the number's exponent is above {max_exponent}"
       :underflow => "the number's exponent is below {min_exponent}"
+      :division_by_zero => "division by zero"
     }
   }
 }

@@ -50,6 +50,40 @@ pub inline fn Context.multiply(edit self, a: Number, b: Number) -> Number fails 
   @round_once(i128(a.coefficient) * b.coefficient, a.exponent + b.exponent)
 }
 
+// An inexact quotient has the full precision. An exact one keeps zeros only as far as long division
+// would write them, so 2.40 / 2 is 1.20, 1 / 4 is 0.25 and 6 / 0.02 is 300.
+pub fn Context.divide(edit self, a: Number, b: Number) -> Number fails Problem {
+  if b.coefficient == 0 { fail :division_by_zero }
+
+  // Long division runs to the dividend's places less the divisor's, and at least to the units,
+  // unless the dividend itself stops short of them.
+  written_to = min(a.exponent - b.exponent, max(a.exponent, 0))
+  if a.coefficient == 0 { return @round_once(0, written_to) }
+
+  // With both at full length, one comparison finds the shift that gives `precision` digits.
+  (dividend, dividend_exponent) = a.at_full_length()
+  (divisor, divisor_exponent) = b.at_full_length()
+  shift = @precision - Int(dividend >= divisor)
+
+  quotient = rounding.from_quotient(
+    (a.coefficient < 0) != (b.coefficient < 0),
+    i128(dividend) * power_of_ten(shift),
+    divisor,
+    dividend_exponent - divisor_exponent - shift,
+    @precision,
+  )
+
+  @accept(if quotient.is_inexact { quotient } else { quotient.without_zeros_below(written_to) })
+}
+
+// Returns a nonzero number's magnitude, padded with zeros to max_precision digits, and its
+// exponent.
+fn Number.at_full_length(self) -> (Int, Int) {
+  magnitude = @coefficient.abs()
+  padding = max_precision - count_digits(magnitude)
+  (magnitude * power_of_ten(padding), @exponent - padding)
+}
+
 inline fn Context.round_once(edit self, exact: i128, exponent: Int) -> Number fails Problem {
   @accept(rounding.to_precision(exact, exponent, @precision))
 }

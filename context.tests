@@ -6,6 +6,7 @@ table Operation | symbol: Str {
   add           | "+"
   subtract      | "-"
   multiply      | "*"
+  divide        | "/"
 }
 
 fn Context.apply(edit self, operation: Operation, a: Number, b: Number) -> Number {
@@ -13,6 +14,7 @@ fn Context.apply(edit self, operation: Operation, a: Number, b: Number) -> Numbe
     :add => @add(a, b)
     :subtract => @subtract(a, b)
     :multiply => @multiply(a, b)
+    :divide => @divide(a, b)
   }
 }
 
@@ -21,6 +23,7 @@ fn by_longhand(operation: Operation, a: Number, b: Number, precision: Precision)
     :add => longhand.add(on_paper(a), on_paper(b), precision)
     :subtract => longhand.subtract(on_paper(a), on_paper(b), precision)
     :multiply => longhand.multiply(on_paper(a), on_paper(b), precision)
+    :divide => longhand.divide(on_paper(a), on_paper(b), precision)
   }
 }
 
@@ -106,6 +109,34 @@ test "a product can leave the range, unless it's zero" {
   expect work(9, "0e-500 * 1e-500") == "0e-999"
 }
 
+test "an exact quotient has the zeros that long division writes" {
+  expect work(18, "2.40 / 2") == "1.20"
+  expect work(18, "2.400 / -2.0") == "-1.20"
+  expect work(18, "1 / 4") == "0.25"
+  expect work(18, "7 / 7") == "1"
+  expect work(18, "1000 / 10") == "100"
+  expect work(18, "6 / 0.02") == "300"
+  expect work(18, "6e6 / 2") == "3e6"
+  expect work(18, "0.000 / 2.0") == "0.00"
+  expect work(18, "0 / 1.2345") == "0"
+  expect work(2, "6 / 0.02") == "3.0e2"
+}
+
+test "an inexact quotient fills the precision" {
+  expect work(5, "2 / 3") == "0.66667 inexact"
+  expect work(18, "-1 / -3") == "0.333333333333333333 inexact"
+  expect work(2, "1 / 8") == "0.12 inexact"
+  expect work(2, "3 / 8") == "0.38 inexact"
+  expect work(2, "1 / 7.99999999999999999") == "0.13 inexact"
+  expect work(4, "1 / 1.00001") == "1.000 inexact"
+}
+
+test "a division can fail" {
+  expect work(9, each("1 / 0", "0 / 0", "-2.5 / 0.000")) == "division_by_zero"
+  expect work(9, "1e999 / 0.1") == "overflow"
+  expect work(9, "1e-999 / 2") == "underflow"
+}
+
 test "the flag stays up until it's cleared" {
   var context = Context.new(2)
   one = Number.parse("1")
@@ -128,6 +159,7 @@ fn expect_answer(
     :exact(figure) | :inexact(figure) => expect on_paper(call(edit context)) == figure
     :overflow => expect call(edit context) fails :overflow
     :underflow => expect call(edit context) fails :underflow
+    :division_by_zero => expect call(edit context) fails :division_by_zero
   }
 
   expect context.is_inexact == (was_inexact or answer is :inexact(_))
@@ -163,4 +195,26 @@ test "awkward digits agree with longhand at every gap between their exponents" {
       }
     }
   }
+}
+
+test "small numbers, where ties are common, agree with longhand" {
+  operation = each(Operation.all)
+  precision = each(1, 2)
+  for a in -10..=110 by 3 {
+    for b in 0..=40 {
+      var context = Context.new(precision)
+      expect_longhand(edit context, operation, Number.new(a, 0), Number.new(b, -1))
+    }
+  }
+}
+
+test "dividing an exact product by a factor gives the other factor back" (a: i32, b: i16) {
+  var context = Context.new(18)
+  mass = Number.new(a, -4)
+  factor = Number.new(b, -2)
+  if b != 0 {
+    expect context.divide(context.multiply(mass, factor), factor) == mass
+  }
+
+  expect not context.is_inexact
 }

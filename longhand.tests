@@ -19,7 +19,7 @@ pub fn compare(a: Figure, b: Figure) -> Int {
   a.down_to(exponent).compare(b.down_to(exponent))
 }
 
-pub type Answer = exact(Figure) | inexact(Figure) | overflow | underflow
+pub type Answer = exact(Figure) | inexact(Figure) | overflow | underflow | division_by_zero
 
 fn length(digits: Integer) -> Int { digits.abs().decimal().size }
 
@@ -63,4 +63,28 @@ pub fn subtract(a: Figure, b: Figure, precision: Int) -> Answer {
 pub fn multiply(a: Figure, b: Figure, precision: Int) -> Answer {
   product = Figure { digits: a.digits.mul(b.digits), exponent: a.exponent + b.exponent }
   to_precision(product, precision)
+}
+
+// Long division, which brings down zeros until nothing is left over or it has digits to spare.
+pub fn divide(a: Figure, b: Figure, precision: Int) -> Answer {
+  if b.digits.is_zero() { return :division_by_zero }
+
+  var exponent = a.exponent - b.exponent
+  if exponent > 0 and exponent > a.exponent { exponent = max(a.exponent, 0) }
+
+  loop {
+    dividend = a.down_to(exponent + b.exponent)
+    division = dividend.div_rem_truncated(b.digits) else panic("the divisor isn't 0")
+    if division.remainder.is_zero() {
+      return to_precision(Figure { digits: division.quotient, exponent }, precision)
+    }
+
+    // A 1 on the end stands for whatever is left over.
+    if length(division.quotient) > precision {
+      digits = division.quotient.mul_int(10).add_int(division.quotient.sign())
+      return to_precision(Figure { digits, exponent: exponent - 1 }, precision)
+    }
+
+    exponent -= 1
+  }
 }
