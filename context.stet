@@ -84,6 +84,25 @@ fn Number.at_full_length(self) -> (Int, Int) {
   (magnitude * power_of_ten(padding), @exponent - padding)
 }
 
+// Returns the number with exactly that many places after the point, rounding it or adding zeros.
+// -1 rounds to tens. It fails with `:too_many_digits` if the precision has no room for them all.
+pub fn Context.round(edit self, number: Number, places: Int) -> Number fails Problem {
+  if places < -max_exponent { fail :overflow }
+  if -places <= number.exponent { return number.padded_to(-places, @precision) }
+
+  rounded = rounding.to_place(number.coefficient, number.exponent, -places)
+  if rounded.coefficient.abs() >= power_of_ten(@precision) { fail :too_many_digits }
+  @accept(rounded)
+}
+
+fn Number.padded_to(self, place: Int, precision: Precision) -> Number fails Problem {
+  if @coefficient == 0 { return Number.new(0, place) }
+
+  room = precision - count_digits(@coefficient.abs())
+  if place < @exponent - room { fail :too_many_digits }
+  Number { coefficient: @coefficient * power_of_ten(@exponent - place), exponent: place }
+}
+
 inline fn Context.round_once(edit self, exact: i128, exponent: Int) -> Number fails Problem {
   @accept(rounding.to_precision(exact, exponent, @precision))
 }

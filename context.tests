@@ -1,6 +1,7 @@
+import big { Integer }
 import random
-import ./longhand { Answer }
-import ./samples { any_number, on_paper }
+import ./longhand { Answer, Figure }
+import ./samples { any_digits, any_number, on_paper }
 
 table Operation | symbol: Str {
   add           | "+"
@@ -94,9 +95,11 @@ test "a product is rounded once, from all 36 of its digits" {
   expect work(2, "2.7 * -0.5") == "-1.4 inexact"
   expect work(18, "999999999999999999 * 999999999999999999") == "9.99999999999999998e35 inexact"
 
-  // These are 3.5 less 3.5e-32, 2.5 plus 5e-18, and 1 less 1e-34.
-  expect work(1, "3.50000000000000035 * 0.9999999999999999") == "3 inexact"
   expect work(1, "1.66666666666666667 * 1.50000000000000000") == "3 inexact"
+
+  // These are 3.5 less 3.5e-32, 2.5 plus 2.5e-24, and 1 less 1e-34.
+  expect work(1, "3.50000000000000035 * 0.9999999999999999") == "3 inexact"
+  expect work(1, "2.500000025 * 0.9999999900000001") == "3 inexact"
   expect work(1, "1.00000000000000001 * 0.99999999999999999") == "1 inexact"
 }
 
@@ -137,6 +140,48 @@ test "a division can fail" {
   expect work(9, "1e-999 / 2") == "underflow"
 }
 
+fn to_places(precision: Precision, text: Str, places: Int) -> Text {
+  outcome(precision, (edit context) => context.round(Number.parse(text), places))
+}
+
+test to_places {
+  9, "2.345", 2                => "2.34 inexact"
+  9, "-2.355", 2               => "-2.36 inexact"
+  9, "2.3451", 2               => "2.35 inexact"
+  9, "2.3400", 2               => "2.34"
+  9, "2.5", 3                  => "2.500"
+  9, "9.995", 2                => "10.00 inexact"
+  9, "-0.004", 2               => "0.00 inexact"
+  9, "1250", -2                => "1.2e3 inexact"
+  9, "0.500000000000000001", 0 => "1 inexact"
+  9, "9e-900", 4               => "0.0000 inexact"
+  1, "0", 4                    => "0.0000"
+  3, "9.995", 2                => "too_many_digits"
+  5, "1234.5", 2               => "too_many_digits"
+  3, "1234.5", 1               => "too_many_digits"
+  9, "9.5e999", -999           => "overflow"
+  9, "1", Int.min_value()      => "overflow"
+  9, "1", Int.max_value()      => "too_many_digits"
+  9, "0", Int.max_value()      => "underflow"
+}
+
+fn parsed(precision: Precision, text: Str) -> Text {
+  outcome(precision, (edit context) => context.parse(text))
+}
+
+test parsed {
+  9, "2.50"                           => "2.50"
+  2, "2.5000000000000000000000000"    => "2.5"
+  1, "2.5000000000000000000000000"    => "2 inexact"
+  1, "-2.5000000000000000000000001"   => "-3 inexact"
+  18, "3.14159265358979323846264338"  => "3.14159265358979324 inexact"
+  18, "1.000000000000000005000000001" => "1.00000000000000001 inexact"
+  2, "9.95e999"                       => "overflow"
+  2, "1e-99999999999999999999999"     => "underflow"
+  2, "0e99999999999999999999999"      => "0e999"
+  2, "1.23456789012345678901234x"     => "malformed"
+}
+
 test "the flag stays up until it's cleared" {
   var context = Context.new(2)
   one = Number.parse("1")
@@ -160,6 +205,7 @@ fn expect_answer(
     :overflow => expect call(edit context) fails :overflow
     :underflow => expect call(edit context) fails :underflow
     :division_by_zero => expect call(edit context) fails :division_by_zero
+    :too_many_digits => expect call(edit context) fails :too_many_digits
   }
 
   expect context.is_inexact == (was_inexact or answer is :inexact(_))
@@ -217,4 +263,35 @@ test "dividing an exact product by a factor gives the other factor back" (a: i32
   }
 
   expect not context.is_inexact
+}
+
+test "rounding to a place agrees with longhand" (seed: u64) {
+  var rng = random.new(seed)
+  for _ in 0..100 {
+    var context = Context { precision: min(1 + rng.below(24), 18), is_inexact: rng.chance(0.2) }
+    number = any_number(edit rng)
+    places = rng.between(-21, 19) - number.exponent
+    answer = longhand.round(on_paper(number), places, context.precision)
+    expect_answer(edit context, answer, (edit it) => it.round(number, places))
+  }
+}
+
+test "reading long text agrees with longhand" (seed: u64) {
+  var rng = random.new(seed)
+  for _ in 0..100 {
+    var context = Context { precision: min(1 + rng.below(24), 18), is_inexact: rng.chance(0.2) }
+    sign = if rng.chance(0.5) { "-" } else { "" }
+    digits = "0".repeat(rng.below(3)) + any_digits(edit rng, rng.between(1, 45))
+    point = rng.between(0, digits.size)
+    exponent = rng.between(-1, 1) * 999 + rng.between(-30, 30)
+    text = "{sign}{digits[..point]}.{digits[point..]}e{exponent}"
+
+    full = Figure {
+      digits: Integer.parse_decimal(sign + digits) else panic("those are digits"),
+      exponent: exponent - (digits.size - point),
+    }
+
+    answer = longhand.to_precision(full, context.precision)
+    expect_answer(edit context, answer, (edit it) => it.parse(text))
+  }
 }

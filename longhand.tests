@@ -19,7 +19,13 @@ pub fn compare(a: Figure, b: Figure) -> Int {
   a.down_to(exponent).compare(b.down_to(exponent))
 }
 
-pub type Answer = exact(Figure) | inexact(Figure) | overflow | underflow | division_by_zero
+pub type Answer =
+  | exact(Figure)
+  | inexact(Figure)
+  | overflow
+  | underflow
+  | division_by_zero
+  | too_many_digits
 
 fn length(digits: Integer) -> Int { digits.abs().decimal().size }
 
@@ -31,7 +37,7 @@ fn to_whole(numerator: Integer, denominator: Integer, exponent: Int) -> Answer {
 }
 
 // Drops as few digits as it can. Each try starts again from the full figure.
-fn to_precision(full: Figure, precision: Int) -> Answer {
+pub fn to_precision(full: Figure, precision: Int) -> Answer {
   var dropped = max(length(full.digits) - precision, 0)
   loop {
     answer = to_whole(full.digits, ten_to(dropped), full.exponent + dropped)
@@ -45,7 +51,10 @@ fn to_precision(full: Figure, precision: Int) -> Answer {
 
 fn in_range(answer: Answer) -> Answer {
   :exact(kept) | :inexact(kept) = answer else return answer
-  if kept.digits.is_zero() { return :exact(figure(0, kept.exponent.clamp(-999, 999))) }
+  if kept.digits.is_zero() {
+    zero = figure(0, kept.exponent.clamp(-999, 999))
+    return if answer is :exact(_) { :exact(zero) } else { :inexact(zero) }
+  }
 
   first_place = kept.exponent + length(kept.digits) - 1
   if first_place > 999 { :overflow } else if first_place < -999 { :underflow } else { answer }
@@ -87,4 +96,17 @@ pub fn divide(a: Figure, b: Figure, precision: Int) -> Answer {
 
     exponent -= 1
   }
+}
+
+pub fn round(full: Figure, places: Int, precision: Int) -> Answer {
+  if -places > 999 { return :overflow }
+  if full.digits.is_zero() and -places < -999 { return :underflow }
+
+  finest = min(full.exponent, -places)
+  answer = to_whole(full.down_to(finest), ten_to(-places - finest), -places)
+  if answer is :exact(kept) | :inexact(kept) and length(kept.digits) > precision {
+    return :too_many_digits
+  }
+
+  in_range(answer)
 }

@@ -53,6 +53,25 @@ pub inline fn from_quotient(
   }
 }
 
+// Rounds coefficient * 10^exponent to a multiple of 10^place, which is a coarser place. The
+// coefficient has at most 18 digits.
+pub fn to_place(coefficient: Int, exponent: Int, place: Int) -> Rounded {
+  dropped = place - exponent
+  if dropped > 18 {
+    return Rounded { coefficient: 0, exponent: place, is_inexact: coefficient != 0 }
+  }
+
+  magnitude = coefficient.abs()
+  unit = power_of_ten(dropped)
+  nearest = half_to_even(magnitude / unit, magnitude % unit, unit)
+
+  Rounded {
+    coefficient: if coefficient < 0 { -nearest } else { nearest },
+    exponent: place,
+    is_inexact: magnitude % unit != 0,
+  }
+}
+
 // Returns the whole number that's nearest to quotient + remainder / divisor.
 fn half_to_even(quotient: Int, remainder: Int, divisor: Int) -> Int {
   // An odd quotient tips a tie upward, with no branch to mispredict.

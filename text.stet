@@ -8,17 +8,34 @@ const max_plain_places = 18
 // Reads text such as "2.50", "-.5" or "1.20e3", and keeps every digit after the leading zeros. It
 // never rounds. Spaces and separators are malformed.
 pub fn Number.parse(text: Str) -> Number fails Problem {
+  (digits, exponent) = scan(text)
+  Number.new(Int.of(digits) else fail :too_many_digits, exponent)
+}
+
+// Reads the same forms as `Number.parse`, with any number of digits, and rounds to the precision.
+pub fn Context.parse(edit self, text: Str) -> Number fails Problem {
+  (digits, exponent) = scan(text)
+  @round_once(digits, exponent)
+}
+
+// Returns the text's first 20 significant digits, with their sign, and the last one's exponent. If
+// any later digit isn't zero, the last is made odd, so that they round as the whole text would.
+fn scan(text: Str) -> (i128, Int) fails Problem {
   written = decimal.split(text) else fail :malformed
 
-  var magnitude = 0
+  var magnitude = i128(0), exponent = written.scale()
   for digits in [written.whole, written.fraction] {
     for byte in digits.bytes {
-      if magnitude >= power_of_ten(max_precision - 1) { fail :too_many_digits }
-      magnitude = magnitude * 10 + (Int(byte) - '0')
+      if magnitude < wide_power_of_ten(max_precision + 1) {
+        magnitude = magnitude * 10 + (byte - '0')
+      } else {
+        magnitude |= Int(byte != '0')
+        exponent += 1
+      }
     }
   }
 
-  Number.new(if written.is_negative { -magnitude } else { magnitude }, written.scale())
+  (if written.is_negative { -magnitude } else { magnitude }, exponent)
 }
 
 Number is Shown {
