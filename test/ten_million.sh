@@ -1,0 +1,15 @@
+#!/bin/sh
+# Ten million weighings have to take seconds at most, and give the figures that Python's decimal
+# module gave for the same working.
+set -e
+
+mkdir -p tmp
+stet build bench/main.stet -o tmp/ten_million
+timeout 10 tmp/ten_million > tmp/ten_million.txt
+
+diff - tmp/ten_million.txt <<END
+sample 54993403.211599
+bead 5500257.067635
+ratio 0.100016670117169738
+fineness 1163005642.43
+END
