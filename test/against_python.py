@@ -1,0 +1,76 @@
+#!/usr/bin/env python3
+"""Compares the optimized build with Python's decimal module, which shares none of our beliefs."""
+import decimal
+import os
+import random
+import subprocess
+from decimal import Decimal
+
+CASES = 300_000
+rng = random.Random(1)
+
+
+def any_number():
+    alphabet = rng.choice(["0123456789", "0123456789", "9", "0", "09", "0005", "4999", "125"])
+    digits = rng.choice("0111234599") + "".join(rng.choices(alphabet, k=rng.randrange(18)))
+    number = Decimal(rng.choice("+-") + digits)
+    reach = rng.choice([3, 3, 25, 25, 999])
+    first_place = rng.choice([-999, 999]) if rng.random() < 0.05 else rng.randint(-reach, reach)
+    return number.scaleb(first_place - number.adjusted())
+
+
+def exponent_of(number):
+    return number.as_tuple().exponent
+
+
+def describe(number, is_inexact):
+    """We have no negative zero."""
+    return (number.copy_abs() if number == 0 else number).as_tuple(), is_inexact
+
+
+def expected(precision, operation, a, b):
+    context = decimal.Context(precision, decimal.ROUND_HALF_EVEN, traps=[])
+    if operation == "divide" and b == 0:
+        return "division_by_zero"
+    if operation == "round":
+        if b < -999:
+            return "overflow"
+        number = context.quantize(a, Decimal(1).scaleb(-b))
+        if number.is_nan():
+            return "too_many_digits"
+    else:
+        number = getattr(context, operation)(a, b)
+
+    # Python writes 6 / 0.02 as 3E+2, where we write it out to 300.
+    place = max(exponent_of(a), 0)
+    if operation == "divide" and exponent_of(a) - exponent_of(b) > place < exponent_of(number):
+        if number != 0:
+            place = max(place, number.adjusted() - precision + 1)
+        number = number.quantize(Decimal(1).scaleb(place))
+
+    if number == 0 and operation != "round":
+        number = Decimal(0).scaleb(max(-999, min(exponent_of(number), 999)))
+    if abs(number.adjusted()) > 999:
+        return "overflow" if number.adjusted() > 0 else "underflow"
+    return describe(number, bool(context.flags[decimal.Inexact]))
+
+
+def any_case():
+    operation = rng.choice(["add", "subtract", "multiply", "divide", "round"])
+    a = any_number()
+    b = rng.randint(-21, 19) - exponent_of(a) if operation == "round" else any_number()
+    return min(rng.randint(1, 24), 18), operation, a, b
+
+
+os.makedirs("tmp", exist_ok=True)
+subprocess.run(["stet", "build", "calculator/main.stet", "-o", "tmp/calculator"], check=True)
+
+cases = [any_case() for _ in range(CASES)]
+questions = "".join(" ".join(map(str, case)) + "\n" for case in cases)
+answers = subprocess.check_output(["tmp/calculator"], input=questions, text=True).splitlines()
+assert len(answers) == CASES
+
+for case, answer in zip(cases, answers):
+    words = answer.split()
+    found = describe(Decimal(words[0]), words[1] == "true") if len(words) == 2 else answer
+    assert found == expected(*case), (case, answer, expected(*case))
