@@ -60,6 +60,8 @@ pub fn Number.new(coefficient: Int, exponent: Int) -> Number fails Problem {
 // Returns -1, 0 or 1 as this number is less than, equal to or greater than the other in value.
 // Trailing zeros make no difference.
 pub fn Number.compare(self, other: Number) -> Int {
+  claim never allocates
+
   // A shift of max_precision places already puts any digit beyond all of the other number's.
   gap = (@exponent - other.exponent).clamp(-max_precision, max_precision)
   left = i128(@coefficient) * power_of_ten(max(gap, 0))

@@ -40,3 +40,8 @@ test "comparing agrees with longhand" (seed: u64) {
     expect a.compare(b) == longhand.compare(on_paper(a), on_paper(b))
   }
 }
+
+test "a range error names the limit" {
+  expect "{Problem.overflow}" == "the number's exponent is above 999"
+  expect "{Problem.underflow}" == "the number's exponent is below -999"
+}

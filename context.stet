@@ -11,6 +11,12 @@ pub type Precision = Int where 1 <= it <= max_precision
 // The precision can be changed between operations. The flag is raised when rounding changes a
 // value, and only `clear_inexact` lowers it.
 pub type Context { pub precision: Precision, pub readonly is_inexact: Bool }
+  claim every pub method except [clear_inexact] {
+    if old @is_inexact { @is_inexact }
+  }
+  claim every pub method {
+    if fails { @is_inexact == old @is_inexact }
+  }
 
 pub fn Context.new(precision: Precision) -> Context { Context { precision, is_inexact: false } }
 
@@ -18,6 +24,21 @@ pub fn Context.clear_inexact(edit self) { @is_inexact = false }
 
 // The sum has as many places as the finer of the two, if the precision has room for them.
 pub inline fn Context.add(edit self, a: Number, b: Number) -> Number fails Problem {
+  claim never allocates
+  claim terminates
+  tested claim if succeeds { result.fits(@precision) }
+
+  // A total of readings from one balance is exact for as long as the precision has room for it.
+  spec sum = a.coefficient + b.coefficient
+  claim if a.exponent == b.exponent
+      and -900 <= a.exponent <= 900
+      and max(sum, -sum) < 10.pow(@precision) {
+    succeeds
+      and result.coefficient == sum
+      and result.exponent == a.exponent
+      and @is_inexact == old @is_inexact
+  }
+
   if a.exponent == b.exponent {
     return @round_once(a.coefficient + b.coefficient, a.exponent)
   }
@@ -29,6 +50,10 @@ pub inline fn Context.add(edit self, a: Number, b: Number) -> Number fails Probl
 }
 
 pub inline fn Context.subtract(edit self, a: Number, b: Number) -> Number fails Problem {
+  claim never allocates
+  claim terminates
+  tested claim if succeeds { result.fits(@precision) }
+
   @add(a, Number { coefficient: -b.coefficient, exponent: b.exponent })
 }
 
@@ -47,12 +72,21 @@ fn Context.add_far_apart(edit self, coarse: Number, fine: Number) -> Number fail
 
 // The product has as many places as the two have together, if the precision has room for them.
 pub inline fn Context.multiply(edit self, a: Number, b: Number) -> Number fails Problem {
+  claim never allocates
+  claim terminates
+  tested claim if succeeds { result.fits(@precision) }
+
   @round_once(i128(a.coefficient) * b.coefficient, a.exponent + b.exponent)
 }
 
 // An inexact quotient has the full precision. An exact one keeps zeros only as far as long division
 // would write them, so 2.40 / 2 is 1.20, 1 / 4 is 0.25 and 6 / 0.02 is 300.
 pub fn Context.divide(edit self, a: Number, b: Number) -> Number fails Problem {
+  claim never allocates
+  claim terminates
+  tested claim if succeeds { result.fits(@precision) }
+  claim (fails :division_by_zero) == (b.coefficient == 0)
+
   if b.coefficient == 0 { fail :division_by_zero }
 
   // Long division runs to the dividend's places less the divisor's, and at least to the units,
@@ -87,12 +121,19 @@ fn Number.at_full_length(self) -> (Int, Int) {
 // Returns the number with exactly that many places after the point, rounding it or adding zeros.
 // -1 rounds to tens. It fails with `:too_many_digits` if the precision has no room for them all.
 pub fn Context.round(edit self, number: Number, places: Int) -> Number fails Problem {
+  claim never allocates
+  claim terminates
+  tested claim if succeeds { result.fits(@precision) }
+  claim if succeeds { result.exponent == -places }
+
   if places < -max_exponent { fail :overflow }
   if -places <= number.exponent { return number.padded_to(-places, @precision) }
 
   rounded = rounding.to_place(number.coefficient, number.exponent, -places)
   if rounded.coefficient.abs() >= power_of_ten(@precision) { fail :too_many_digits }
-  @accept(rounded)
+  answer = Number.new(rounded.coefficient, rounded.exponent)
+  @is_inexact = @is_inexact | rounded.is_inexact
+  answer
 }
 
 fn Number.padded_to(self, place: Int, precision: Precision) -> Number fails Problem {
@@ -130,3 +171,5 @@ fn near_edge(coefficient: Int, exponent: Int) -> Number fails Problem {
 
   Number.new(coefficient, exponent)
 }
+
+spec fn Number.fits(self, precision: Precision) -> Bool { @coefficient.abs() < 10.pow(precision) }

@@ -74,6 +74,13 @@ pub fn to_place(coefficient: Int, exponent: Int, place: Int) -> Rounded {
 
 // Returns the whole number that's nearest to quotient + remainder / divisor.
 fn half_to_even(quotient: Int, remainder: Int, divisor: Int) -> Int {
+  require quotient >= 0, 0 <= remainder < divisor
+
+  // The result is within a half of the true value, and it's even if it's just that far.
+  spec twice_error = 2 * (result * divisor - (quotient * divisor + remainder))
+  claim -divisor <= twice_error <= divisor
+  claim if twice_error == divisor or twice_error == -divisor { result % 2 == 0 }
+
   // An odd quotient tips a tie upward, with no branch to mispredict.
   quotient + Int(remainder + quotient % 2 > divisor - remainder)
 }

@@ -73,6 +73,7 @@ test "malformed text is refused" {
 
 test "text that can't be held exactly is refused" {
   expect Number.parse("1234567890123456789") fails :too_many_digits
+  expect Number.parse("9".repeat(40)) fails :too_many_digits
   expect Number.parse("1.000000000000000000") fails :too_many_digits
   expect Number.parse(each("1e1000", "10e999", "1e99999999999999999999999")) fails :overflow
   expect Number.parse(each("1e-1000", "0.1e-999", "1e-99999999999999999999999")) fails :underflow
