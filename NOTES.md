@@ -16,3 +16,10 @@
 5. Malformed text, overflow and division by zero give me an error, and never a wrong figure or a
    crash.
 6. Arithmetic allocates nothing, and ten million weighings take seconds at most.
+
+## Other rules
+- A zero's exponent stays from -999 to 999. Where `add`, `subtract`, `multiply`, `divide` or
+  `context.parse` would take it further, it stops at that limit, with no error and no flag. The calls
+  that promise exact places (`Number.parse`, `Number.new` and `round`) report overflow or underflow.
+- Leading zeros don't count as digits, and trailing zeros do.
+- A zero with over 18 places prints with an exponent, as in `0e-19`.
