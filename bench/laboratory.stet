@@ -1,0 +1,117 @@
+// Times a laboratory's run of ten million varied weighings, from text to text, at precisions of 18
+// and 9. An argument says how many times to repeat it. The figures go to standard output, and the
+// times, which leave out making up the readings, to standard error.
+import assay { Context, Number, Precision }
+
+// The readings come a sheet at a time, and no two sheets are alike.
+const sheets = 2_000
+const weighings_per_sheet = 5_000
+
+data Weighing { tare: Text, gross: Text, bead: Text, balance: Int, places: Int }
+
+// Each balance has its own calibration factor.
+const factors = ["0.99987", "1.00012", "0.999935", "1.0004"]
+
+type Run {
+  working: Context,
+  totaling: Context = Context.new(18),
+  sample: Number = assay.zero,
+  bead: Number = assay.zero,
+  fineness: Number = assay.zero,
+  passed: Int = 0,
+  checksum: u64 = 0,
+  time: Duration = 0s,
+}
+
+fn Run.work(edit self, sheet: [Weighing], edit report: Text) {
+  thousand = Number.parse("1000")
+  limit = Number.parse("585.0")
+  calibrations = factors.map(factor => Number.parse(factor))
+
+  for weighing in sheet {
+    tare = Number.parse(weighing.tare)
+    gross = Number.parse(weighing.gross)
+    bead = Number.parse(weighing.bead)
+
+    sample = @working.subtract(gross, tare)
+    per_thousand = @working.multiply(@working.divide(bead, sample), thousand)
+    calibrated = @working.multiply(per_thousand, calibrations[weighing.balance])
+    fineness = @working.round(calibrated, weighing.places)
+    @passed += Int(fineness.compare(limit) >= 0)
+
+    @sample = @totaling.add(@sample, sample)
+    @bead = @totaling.add(@bead, bead)
+    @fineness = @totaling.add(@fineness, fineness)
+    report.add("{sample} {fineness}\n")
+  }
+}
+
+// A linear congruential generator, so that another language can easily make the same weighings.
+type Dice { state: u64 = 1 }
+
+fn Dice.below(edit self, limit: Int) -> Int {
+  @state = @state *% 6_364_136_223_846_793_005 +% 1_442_695_040_888_963_407
+  Int(((@state >> 32) * u64(limit)) >> 32)
+}
+
+// Returns a mass from 1 g to 400 g, in micrograms. It's as likely to have 1, 2 or 3 whole digits.
+fn Dice.mass(edit self) -> Int {
+  least = 10.pow(6 + @below(3))
+  least + @below(min(9 * least, 300_000_000))
+}
+
+// What a balance prints for a mass in micrograms. It has 4 to 9 digits.
+fn reading(mass: Int, places: Int) -> Text {
+  "{mass / 1_000_000}.{(mass % 1_000_000 / 10.pow(6 - places)).zero_pad(places)}"
+}
+
+fn Dice.weighing(edit self) -> Weighing {
+  var tare = @mass(), sample = @mass()
+  share = 300 + @below(700)
+  var bead = sample * share / 1000 + @below(1000)
+
+  // One time in ten, the masses are round enough for the quotient to be exact.
+  if @below(10) == 0 {
+    tare -= tare % 1000
+    sample -= sample % 100_000
+    bead = sample * (share / 10) / 100
+  }
+
+  Weighing {
+    tare: reading(tare, 3 + @below(4)),
+    gross: reading(tare + sample, 3 + @below(4)),
+    bead: reading(bead, 3 + @below(4)),
+    balance: @below(factors.size),
+    places: 1 + @below(2),
+  }
+}
+
+fn run_once() -> [Run; 2] {
+  var runs = [Run { working: Context.new(18) }, Run { working: Context.new(9) }]
+  var dice = Dice {}, report = ""
+  for _ in 0..sheets {
+    sheet = List.filled_by(weighings_per_sheet, _ => dice.weighing())
+    for edit run in runs {
+      report.clear()
+      start = Clock.monotonic()
+      run.work(sheet, edit report)
+      run.time += Clock.monotonic() - start
+      for byte in report.bytes { run.checksum = run.checksum *% 31 +% byte }
+    }
+  }
+
+  runs
+}
+
+fn main() {
+  repeats = (Env.args().first() else "1").to_int() else panic("the argument is a count")
+  for _ in 0..repeats {
+    for run in run_once() {
+      Log.line("precision {run.working.precision}: {run.time}")
+      Console.print("precision {run.working.precision}")
+      Console.print("sample {run.sample}, bead {run.bead}, fineness {run.fineness}")
+      Console.print("inexact: working {run.working.is_inexact}, totals {run.totaling.is_inexact}")
+      Console.print("{run.passed} passed, and the report's checksum is {run.checksum}")
+    }
+  }
+}
