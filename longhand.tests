@@ -27,7 +27,7 @@ pub type Answer =
   | division_by_zero
   | too_many_digits
 
-fn length(digits: Integer) -> Int { digits.abs().decimal().size }
+pub fn length(digits: Integer) -> Int { digits.abs().decimal().size }
 
 // Rounds numerator / denominator to a whole number, which stands at the given exponent.
 fn to_whole(numerator: Integer, denominator: Integer, exponent: Int) -> Answer {
@@ -109,4 +109,23 @@ pub fn round(full: Figure, places: Int, precision: Int) -> Answer {
   }
 
   in_range(answer)
+}
+
+// Reads a sign, digits and a point, one character at a time. It knows nothing of exponents.
+pub fn read(text: Str) -> Figure? {
+  unsigned = text.strip_prefix("-") else text.strip_prefix("+") else text
+  (whole, after_point) = unsigned.cut('.')
+  fraction = after_point else ""
+  if whole.size + fraction.size == 0 { return none }
+
+  var digits = Integer.from_int(0)
+  for c in "{whole}{fraction}".chars {
+    if c is not '0'..='9' { return none }
+    digits = digits.mul_int(10).add_int(Int(c) - Int('0'))
+  }
+
+  Figure {
+    digits: if text.starts_with("-") { digits.neg() } else { digits },
+    exponent: -fraction.size,
+  }
 }

@@ -7,7 +7,14 @@ const max_plain_places = 18
 
 // Reads text such as "2.50", "-.5" or "1.20e3", and keeps every digit after the leading zeros. It
 // never rounds. Spaces and separators are malformed.
-pub fn Number.parse(text: Str) -> Number fails Problem {
+pub inline fn Number.parse(text: Str) -> Number fails Problem {
+  (coefficient, exponent) = read_by_words(text) else return parse_any_form(text)
+  Number { coefficient, exponent }
+}
+
+fn parse_any_form(text: Str) -> Number fails Problem {
+  hint.no_inline()
+
   (digits, exponent) = scan(text)
   Number.new(Int.of(digits) else fail :too_many_digits, exponent)
 }
@@ -21,6 +28,15 @@ pub fn Context.parse(edit self, text: Str) -> Number fails Problem {
 // Returns the text's first 20 significant digits, with their sign, and the last one's exponent. If
 // any later digit isn't zero, the last is made odd, so that they round as the whole text would.
 fn scan(text: Str) -> (i128, Int) fails Problem {
+  is_negative = text.starts_with("-")
+  unsigned = text.bytes[Int(is_negative or text.starts_with("+"))..]
+  (digits, exponent) =
+    read_by_words(unsigned) else read_by_bytes(unsigned) else return scan_long(text)
+  (if is_negative { -digits } else { digits }, exponent)
+}
+
+// Does the same for any text, including one that has an exponent.
+fn scan_long(text: Str) -> (i128, Int) fails Problem {
   written = decimal.split(text) else fail :malformed
 
   var magnitude = i128(0), exponent = written.scale()

@@ -1,5 +1,6 @@
 import random
-import ./samples { any_number }
+import ./longhand
+import ./samples { any_digits, any_number, on_paper }
 
 fn parts(text: Str) -> (Int, Int) {
   number = Number.parse(text)
@@ -96,5 +97,46 @@ test "any printed number reads back the same" (seed: u64) {
   for _ in 0..100 {
     number = any_number(edit rng)
     expect Number.parse("{number}") == number
+  }
+}
+
+// The text mustn't have an exponent.
+fn expect_read_as_longhand(text: Str) {
+  var context = Context.new(18)
+  figure = longhand.read(text) else {
+    expect Number.parse(text) fails :malformed
+    expect context.parse(text) fails :malformed
+    return
+  }
+
+  if longhand.length(figure.digits) > 18 {
+    expect Number.parse(text) fails :too_many_digits
+  } else {
+    expect on_paper(Number.parse(text)) == figure
+    expect on_paper(context.parse(text)) == figure
+  }
+}
+
+test "text of every length reads as longhand does, wherever its point is" (seed: u64) {
+  var rng = random.new(seed)
+  sign = ["", "", "-", "+"][rng.below(4)]
+  for count in 1..=21 {
+    zeros = if rng.chance(0.3) { rng.below(count) } else { 0 }
+    digits = "0".repeat(zeros) + any_digits(edit rng, count - zeros)
+    expect_read_as_longhand("{sign}{digits}")
+    for point in 0..=count {
+      expect_read_as_longhand("{sign}{digits[..point]}.{digits[point..]}")
+    }
+  }
+}
+
+test "a stray character is noticed wherever it is" {
+  stray = each(".", "-", "+", "/", ",", ":", " ", "\0", "é", "٣")
+  for count in 0..=14 {
+    digits = "90817263544536"[..count]
+    for point in 0..=count + 1 {
+      text = if point > count { "{digits}" } else { "{digits[..point]}.{digits[point..]}" }
+      for at in 0..=text.size { expect_read_as_longhand("{text[..at]}{stray}{text[at..]}") }
+    }
   }
 }
