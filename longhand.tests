@@ -129,3 +129,22 @@ pub fn read(text: Str) -> Figure? {
     exponent: -fraction.size,
   }
 }
+
+// Writes a figure by cutting up the text of its digits.
+pub fn write(full: Figure) -> Text {
+  digits = full.digits.abs().decimal()
+  sign = if full.digits.sign() < 0 { "-" } else { "" }
+  first_place = full.exponent + digits.size - 1
+
+  if full.exponent > 0 or first_place < -18 {
+    "{sign}{with_point(digits, 1)}e{first_place}"
+  } else if first_place < 0 {
+    "{sign}0.{"0".repeat(-first_place - 1)}{digits}"
+  } else {
+    "{sign}{with_point(digits, first_place + 1)}"
+  }
+}
+
+fn with_point(digits: Str, whole_size: Size) -> Text {
+  if whole_size == digits.size { digits } else { "{digits[..whole_size]}.{digits[whole_size..]}" }
+}

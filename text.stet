@@ -57,21 +57,54 @@ fn scan_long(text: Str) -> (i128, Int) fails Problem {
 Number is Shown {
   // Prints the number so that `parse` reads back the same digits and trailing zeros. One that's
   // rounded to tens or coarser gets an exponent, as in 1.2e3, since 1200 would have four digits.
-  fn text(self) -> Text {
-    digits = "{@coefficient.abs()}"
-    sign = if @coefficient < 0 { "-" } else { "" }
-    first_place = @exponent + digits.size - 1
-
-    if @exponent > 0 or first_place < -max_plain_places {
-      "{sign}{with_point(digits, 1)}e{first_place}"
-    } else if first_place < 0 {
-      "{sign}0.{"0".repeat(-first_place - 1)}{digits}"
-    } else {
-      "{sign}{with_point(digits, first_place + 1)}"
-    }
+  inline fn text(self) -> Text {
+    short = short_printing.print(@coefficient, @exponent) else return @text_in_any_form()
+    var printed: Text = short.characters.as_str()
+    printed.truncate(short.size)
+    printed
   }
 }
 
-fn with_point(digits: Str, whole_size: Size) -> Text {
-  if whole_size == digits.size { digits } else { "{digits[..whole_size]}.{digits[whole_size..]}" }
+fn Number.text_in_any_form(self) -> Text {
+  hint.no_inline()
+
+  var printed = ""
+  @print_any_form_to(edit printed)
+  printed
+}
+
+// Appends what "{number}" gives, without making a Text of its own.
+pub inline fn Number.print_to(self, edit out: Text) {
+  short = short_printing.print(@coefficient, @exponent) else return @print_any_form_to(edit out)
+
+  // Copying all 16 bytes and cutting some off takes no branch on the length.
+  end = out.size + short.size
+  out.add(short.characters.as_str())
+  out.truncate(end)
+}
+
+fn Number.print_any_form_to(self, edit out: Text) {
+  hint.no_inline()
+
+  if @coefficient < 0 { out.push('-') }
+  magnitude = @coefficient.abs()
+  later_digits = count_digits(magnitude) - 1
+  first_place = @exponent + later_digits
+
+  if @exponent > 0 or first_place < -max_plain_places {
+    add_with_point(edit out, magnitude, later_digits)
+    out.push('e')
+    out.add_int(first_place)
+  } else {
+    add_with_point(edit out, magnitude, -@exponent)
+  }
+}
+
+fn add_with_point(edit out: Text, magnitude: Int, places: Int) {
+  if places == 0 { return out.add_int(magnitude) }
+
+  unit = power_of_ten(min(places, max_precision))
+  out.add_int(magnitude / unit)
+  out.push('.')
+  out.add_padded(magnitude % unit, places)
 }

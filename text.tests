@@ -140,3 +140,33 @@ test "a stray character is noticed wherever it is" {
     }
   }
 }
+
+fn expect_written_as_longhand(number: Number) {
+  written = longhand.write(on_paper(number))
+  expect "{number}" == written
+
+  var line = "µg "
+  number.print_to(edit line)
+  expect line == "µg {written}"
+}
+
+test "numbers of every length print as longhand does, at every exponent near the units" {
+  count = each(1..=18)
+  mixed = 908_172_635_445_362_718 / 10.pow(18 - count)
+  for coefficient in [0, 10.pow(count - 1), 10.pow(count) - 1, mixed, -mixed] {
+    for exponent in -40..=3 {
+      expect_written_as_longhand(Number.new(coefficient, exponent))
+    }
+  }
+}
+
+test "every three digits print as longhand does" {
+  for n in 0..1000 {
+    expect_written_as_longhand(Number.new(n * 1_001_001_001, -4))
+  }
+}
+
+test "any number prints as longhand does" (seed: u64) {
+  var rng = random.new(seed)
+  for _ in 0..100 { expect_written_as_longhand(any_number(edit rng)) }
+}

@@ -1,7 +1,9 @@
 // Times a laboratory's run of ten million varied weighings, from text to text, at precisions of 18
-// and 9. An argument says how many times to repeat it. The figures go to standard output, and the
-// times, which leave out making up the readings, to standard error.
-import assay { Context, Number, Precision }
+// and 9. The figures go to standard output, and the times, which leave out making up the readings,
+// to standard error.
+//
+// Usage: laboratory [REPEATS] [print_to]. It prints by interpolation unless it's given `print_to`.
+import assay { Context, Number }
 
 // The readings come a sheet at a time, and no two sheets are alike.
 const sheets = 2_000
@@ -23,7 +25,7 @@ type Run {
   time: Duration = 0s,
 }
 
-fn Run.work(edit self, sheet: [Weighing], edit report: Text) {
+fn Run.work(edit self, sheet: [Weighing], edit report: Text, is_direct: Bool) {
   thousand = Number.parse("1000")
   limit = Number.parse("585.0")
   calibrations = factors.map(factor => Number.parse(factor))
@@ -42,7 +44,14 @@ fn Run.work(edit self, sheet: [Weighing], edit report: Text) {
     @sample = @totaling.add(@sample, sample)
     @bead = @totaling.add(@bead, bead)
     @fineness = @totaling.add(@fineness, fineness)
-    report.add("{sample} {fineness}\n")
+    if is_direct {
+      sample.print_to(edit report)
+      report.push(' ')
+      fineness.print_to(edit report)
+      report.push('\n')
+    } else {
+      report.add("{sample} {fineness}\n")
+    }
   }
 }
 
@@ -86,7 +95,7 @@ fn Dice.weighing(edit self) -> Weighing {
   }
 }
 
-fn run_once() -> [Run; 2] {
+fn run_once(is_direct: Bool) -> [Run; 2] {
   var runs = [Run { working: Context.new(18) }, Run { working: Context.new(9) }]
   var dice = Dice {}, report = ""
   for _ in 0..sheets {
@@ -94,7 +103,7 @@ fn run_once() -> [Run; 2] {
     for edit run in runs {
       report.clear()
       start = Clock.monotonic()
-      run.work(sheet, edit report)
+      run.work(sheet, edit report, is_direct)
       run.time += Clock.monotonic() - start
       for byte in report.bytes { run.checksum = run.checksum *% 31 +% byte }
     }
@@ -104,9 +113,10 @@ fn run_once() -> [Run; 2] {
 }
 
 fn main() {
-  repeats = (Env.args().first() else "1").to_int() else panic("the argument is a count")
+  repeats = (Env.args().first() else "1").to_int() else panic("REPEATS is a count")
+  is_direct = Env.args().any(argument => argument == "print_to")
   for _ in 0..repeats {
-    for run in run_once() {
+    for run in run_once(is_direct) {
       Log.line("precision {run.working.precision}: {run.time}")
       Console.print("precision {run.working.precision}")
       Console.print("sample {run.sample}, bead {run.bead}, fineness {run.fineness}")

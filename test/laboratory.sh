@@ -6,6 +6,7 @@ set -e
 mkdir -p tmp
 stet build bench/laboratory.stet -o tmp/laboratory
 tmp/laboratory > tmp/laboratory.txt
+tmp/laboratory 1 print_to | diff tmp/laboratory.txt -
 
 diff - tmp/laboratory.txt <<END
 precision 18
