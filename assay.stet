@@ -9,7 +9,7 @@ part context, text
 
 import decimal
 import hint
-import ./digits { count_digits, power_of_ten, wide_power_of_ten }
+import ./digits { count_digits, power_as_fraction, power_of_ten, wide_power_of_ten }
 import ./rounding { Rounded }
 import ./short_printing
 import ./short_reading { read_by_bytes, read_by_words }
@@ -62,12 +62,29 @@ pub fn Number.new(coefficient: Int, exponent: Int) -> Number fails Problem {
 
 // Returns -1, 0 or 1 as this number is less than, equal to or greater than the other in value.
 // Trailing zeros make no difference.
-pub fn Number.compare(self, other: Number) -> Int {
+pub inline fn Number.compare(self, other: Number) -> Int {
   claim never allocates
+
+  (left, right) = aligned(self, other) else return @compare_wide(other)
+  Int(left > right) - Int(left < right)
+}
+
+fn Number.compare_wide(self, other: Number) -> Int {
+  hint.no_inline()
 
   // A shift of max_precision places already puts any digit beyond all of the other number's.
   gap = (@exponent - other.exponent).clamp(-max_precision, max_precision)
   left = i128(@coefficient) * power_of_ten(max(gap, 0))
   right = i128(other.coefficient) * power_of_ten(max(-gap, 0))
   Int(left > right) - Int(left < right)
+}
+
+// Returns both coefficients, written out to the finer number's last place, unless that may take
+// more than an Int. It takes no branch on which is the finer, since that varies from reading to
+// reading.
+inline fn aligned(a: Number, b: Number) -> (Int, Int)? {
+  gap = a.exponent - b.exponent
+  if not (-max_precision <= gap <= max_precision) { return none }
+  (a_scale, b_scale) = power_as_fraction(gap)
+  (try a.coefficient.checked_mul(a_scale), try b.coefficient.checked_mul(b_scale))
 }

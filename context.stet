@@ -30,7 +30,7 @@ pub inline fn Context.add(edit self, a: Number, b: Number) -> Number fails Probl
 
   // A total of readings from one balance is exact for as long as the precision has room for it.
   spec sum = a.coefficient + b.coefficient
-  claim if a.exponent == b.exponent
+  tested claim if a.exponent == b.exponent
       and -900 <= a.exponent <= 900
       and max(sum, -sum) < 10.pow(@precision) {
     succeeds
@@ -39,14 +39,16 @@ pub inline fn Context.add(edit self, a: Number, b: Number) -> Number fails Probl
       and @is_inexact == old @is_inexact
   }
 
-  if a.exponent == b.exponent {
-    return @round_once(a.coefficient + b.coefficient, a.exponent)
+  limit = power_of_ten(@precision)
+  exponent = min(a.exponent, b.exponent)
+  if aligned(a, b) is some((left, right))
+      and left.checked_add(right) is some(coefficient)
+      and -limit < coefficient < limit
+      and is_clear_of_edges(exponent) {
+    return Number { coefficient, exponent }
   }
 
-  (coarse, fine) = if a.exponent > b.exponent { (a, b) } else { (b, a) }
-  gap = coarse.exponent - fine.exponent
-  if gap > max_precision { return @add_far_apart(coarse, fine) }
-  @round_once(i128(coarse.coefficient) * power_of_ten(gap) + fine.coefficient, fine.exponent)
+  @add_wide(a, b)
 }
 
 pub inline fn Context.subtract(edit self, a: Number, b: Number) -> Number fails Problem {
@@ -55,6 +57,16 @@ pub inline fn Context.subtract(edit self, a: Number, b: Number) -> Number fails 
   tested claim if succeeds { result.fits(@precision) }
 
   @add(a, Number { coefficient: -b.coefficient, exponent: b.exponent })
+}
+
+// Adds any two numbers, even if their sum has to be rounded or is near the edge of the range.
+fn Context.add_wide(edit self, a: Number, b: Number) -> Number fails Problem {
+  hint.no_inline()
+
+  (coarse, fine) = if a.exponent > b.exponent { (a, b) } else { (b, a) }
+  gap = coarse.exponent - fine.exponent
+  if gap > max_precision { return @add_far_apart(coarse, fine) }
+  @round_once(i128(coarse.coefficient) * power_of_ten(gap) + fine.coefficient, fine.exponent)
 }
 
 // Adds two numbers whose exact sum may be too long for an i128.
@@ -114,8 +126,8 @@ pub fn Context.divide(edit self, a: Number, b: Number) -> Number fails Problem {
 // exponent.
 fn Number.at_full_length(self) -> (Int, Int) {
   magnitude = @coefficient.abs()
-  padding = max_precision - count_digits(magnitude)
-  (magnitude * power_of_ten(padding), @exponent - padding)
+  zeros = max_precision - count_digits(magnitude)
+  (magnitude * power_of_ten(zeros), @exponent - zeros)
 }
 
 // Returns the number with exactly that many places after the point, rounding it or adding zeros.
@@ -152,8 +164,7 @@ inline fn Context.round_once(edit self, exact: i128, exponent: Int) -> Number fa
 inline fn Context.accept(edit self, rounded: Rounded) -> Number fails Problem {
   Rounded { coefficient, exponent, is_inexact } = rounded
 
-  // Away from the edges of the range, there's no need to count the digits.
-  number = if min_exponent <= exponent <= max_exponent - max_precision {
+  number = if is_clear_of_edges(exponent) {
     Number { coefficient, exponent }
   } else {
     near_edge(coefficient, exponent)
@@ -163,8 +174,15 @@ inline fn Context.accept(edit self, rounded: Rounded) -> Number fails Problem {
   number
 }
 
+// With such an exponent, a number is in range however many digits it has.
+inline fn is_clear_of_edges(exponent: Int) -> Bool {
+  min_exponent <= exponent <= max_exponent - max_precision
+}
+
 // A zero is neither too large nor too small, so it takes the nearest exponent that's in range.
 fn near_edge(coefficient: Int, exponent: Int) -> Number fails Problem {
+  hint.no_inline()
+
   if coefficient == 0 {
     return Number.new(0, exponent.clamp(min_exponent, max_exponent))
   }

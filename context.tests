@@ -295,3 +295,18 @@ test "reading long text agrees with longhand" (seed: u64) {
     expect_answer(edit context, answer, (edit it) => it.parse(text))
   }
 }
+
+test "sums and comparisons agree with longhand where lining up the places overflows an Int" {
+  gap = each(1..=18)
+  sign = each(1, -1)
+  for step in [0, 1] {
+    a = Number.new(sign * (Int.max_value() / 10.pow(gap) + step), 0)
+    for digits in [0, 999_999_999_999_999_999, -999_999_999_999_999_999] {
+      b = Number.new(digits, -gap)
+      var context = Context.new(18)
+      expect_longhand(edit context, :add, a, b)
+      expect_longhand(edit context, :subtract, b, a)
+      expect a.compare(b) == longhand.compare(on_paper(a), on_paper(b))
+    }
+  }
+}

@@ -1,5 +1,7 @@
 // Powers of ten, and counting the digits of a whole number.
 
+import arrays
+
 // All the powers of ten that fit in an Int.
 const powers: [Int; 19] = make_powers()
 
@@ -18,10 +20,25 @@ fn make_wide_powers() -> [i128; 39] {
   table
 }
 
+// The powers from 10^-18 to 10^18.
+data Fractions { numerators: [Int; 37], denominators: [Int; 37] }
+
+const fractions = Fractions {
+  numerators: arrays.filled_by(i => powers[max(i - 18, 0)]),
+  denominators: arrays.filled_by(i => powers[max(18 - i, 0)]),
+}
+
 pub fn power_of_ten(n: Int) -> Int {
   require 0 <= n <= 18
 
   powers[n]
+}
+
+// Returns 10^n as a numerator and a denominator, one of which is 1.
+pub inline fn power_as_fraction(n: Int) -> (Int, Int) {
+  require -18 <= n <= 18
+
+  (fractions.numerators[n + 18], fractions.denominators[n + 18])
 }
 
 pub fn wide_power_of_ten(n: Int) -> i128 {
