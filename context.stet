@@ -88,7 +88,7 @@ pub inline fn Context.multiply(edit self, a: Number, b: Number) -> Number fails 
   claim terminates
   tested claim if succeeds { result.fits(@precision) }
 
-  @round_once(i128(a.coefficient) * b.coefficient, a.exponent + b.exponent)
+  @accept(products.multiply(a.coefficient, b.coefficient, a.exponent + b.exponent, @precision))
 }
 
 // An inexact quotient has the full precision. An exact one keeps zeros only as far as long division

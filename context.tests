@@ -1,5 +1,5 @@
 import big { Integer }
-import random
+import random { Rng }
 import ./longhand { Answer, Figure }
 import ./samples { any_digits, any_number, on_paper }
 
@@ -307,6 +307,47 @@ test "sums and comparisons agree with longhand where lining up the places overfl
       expect_longhand(edit context, :add, a, b)
       expect_longhand(edit context, :subtract, b, a)
       expect a.compare(b) == longhand.compare(on_paper(a), on_paper(b))
+    }
+  }
+}
+
+// Returns a number that has exactly that many digits.
+fn with_digits(edit rng: Rng, count: Int) -> Int {
+  rng.between(10.pow(count - 1), 10.pow(count) - 1)
+}
+
+test "products that come close to a power of ten agree with longhand" (seed: u64) {
+  var rng = random.new(seed)
+  for _ in 0..30 {
+    precision = min(1 + rng.below(24), 18)
+    length = rng.between(1, 18)
+    b = with_digits(edit rng, length)
+    closest = Int(i128(10.pow(precision - 1)) * 10.pow(length) / b)
+    for a in closest - 1..=min(closest + 1, 10.pow(18) - 1) {
+      var context = Context.new(precision)
+      expect_longhand(edit context, :multiply, Number.new(a, -3), Number.new(b, -5))
+    }
+  }
+}
+
+test "long products that are exact or are ties agree with longhand" (seed: u64) {
+  var rng = random.new(seed)
+  for _ in 0..50 {
+    precision = min(1 + rng.below(30), 18)
+    fives = rng.between(0, 25)
+    b = 5.pow(fives) * [1, 1, 3, -1][rng.below(4)]
+    a = with_digits(edit rng, precision).round_down(1 << rng.between(0, fives))
+    var context = Context.new(precision)
+    expect_longhand(edit context, :multiply, Number.new(a, -3), Number.new(b, -5))
+  }
+}
+
+test "multiplying by a power of ten agrees with longhand" {
+  precision = each(1, 9, 18)
+  for digits in [0, 7, 99_999_999, 100_000_000, 999_999_999, 1_000_000_005, 10.pow(18) - 1] {
+    for zeros in 0..18 {
+      var context = Context.new(precision)
+      expect_longhand(edit context, :multiply, Number.new(digits, -9), Number.new(10.pow(zeros), 0))
     }
   }
 }

@@ -2,11 +2,13 @@
 
 import arrays
 
-// All the powers of ten that fit in an Int.
-const powers: [Int; 19] = make_powers()
+pub type Power = Int where 1 <= it <= 1_000_000_000_000_000_000
 
-fn make_powers() -> [Int; 19] {
-  var table = [1; 19]
+// All the powers of ten that fit in an Int.
+const powers: [Power; 19] = make_powers()
+
+fn make_powers() -> [Power; 19] {
+  var table: [Power; 19] = [1; 19]
   for n in 1..19 { table[n] = table[n - 1] * 10 }
   table
 }
@@ -28,7 +30,7 @@ const fractions = Fractions {
   denominators: arrays.filled_by(i => powers[max(18 - i, 0)]),
 }
 
-pub fn power_of_ten(n: Int) -> Int {
+pub inline fn power_of_ten(n: Int) -> Power {
   require 0 <= n <= 18
 
   powers[n]
@@ -47,15 +49,33 @@ pub fn wide_power_of_ten(n: Int) -> i128 {
   wide_powers[n]
 }
 
-// Zero counts as one digit.
-pub fn count_digits(magnitude: Int) -> Int {
-  require magnitude >= 0
+// A coefficient's size, without its sign.
+pub type Magnitude = Int where 0 <= it < 1_000_000_000_000_000_000
 
-  // 1233 / 4096 is just under log10(2), so the estimate is right or one short. Setting the lowest
-  // bit changes no count but zero's.
-  odd = magnitude | 1
-  estimate = (odd.bit_width() * 1233) >> 12
-  estimate + Int(odd >= power_of_ten(estimate))
+pub type Length = Int where 1 <= it <= 18
+
+// A magnitude's leading zero bits leave two counts of digits that it could have. For each count of
+// such bits, this has those two, and the least number that has the longer.
+data Lengths { shorter: [Length; 64], longer: [Length; 64], least: [Power; 64] }
+
+const lengths: Lengths = make_lengths()
+
+fn make_lengths() -> Lengths {
+  // No magnitude has fewer than four such bits, so the first four entries are never read.
+  shorter: [Length; 64] = arrays.filled_by(zeros => "{1 << (63 - max(zeros, 4))}".size)
+  Lengths {
+    shorter,
+    longer: arrays.map(shorter, count => Length(min(count + 1, 18))),
+    least: arrays.map(shorter, count => powers[count]),
+  }
+}
+
+// Zero counts as one digit.
+pub inline fn count_digits(magnitude: Magnitude) -> Length {
+  zeros = (magnitude | 1).leading_zeros()
+  shorter = lengths.shorter[zeros]
+  longer = lengths.longer[zeros]
+  if magnitude < lengths.least[zeros] { shorter } else { longer }
 }
 
 pub fn count_wide_digits(magnitude: i128) -> Int {

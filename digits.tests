@@ -1,12 +1,12 @@
 test "the count of digits changes at each power of ten" {
   n = each(1..=18)
   expect power_of_ten(n) == 10.pow(n)
-  expect count_digits(10.pow(n) - 1) == n and count_digits(10.pow(n)) == n + 1
+  expect count_digits(10.pow(n - 1)) == n and count_digits(10.pow(n) - 1) == n
 }
 
 test "the count of digits is right at both ends of each bit width" {
-  lowest = 1 << each(0..=62)
-  n = each(0, lowest, lowest - 1 + lowest)
+  lowest = 1 << each(0..=59)
+  n = each(0, lowest, min(lowest - 1 + lowest, 10.pow(18) - 1))
   expect count_digits(n) == "{n}".size
 }
 

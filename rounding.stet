@@ -1,9 +1,11 @@
 // Rounds exact results, half to even. It knows nothing of the exponent's range or of the flag.
 
+import hint
+import ./assay { Coefficient, Precision }
 import ./digits { count_wide_digits, power_of_ten }
 
 // The value coefficient * 10^exponent, and whether that differs from the exact result.
-pub data Rounded { coefficient: Int, exponent: Int, is_inexact: Bool }
+pub data Rounded { coefficient: Coefficient, exponent: Int, is_inexact: Bool }
 
 // Rounds exact * 10^exponent to at most `precision` digits. `exact` has at most 37.
 pub inline fn to_precision(exact: i128, exponent: Int, precision: Int) -> Rounded {
@@ -16,6 +18,8 @@ pub inline fn to_precision(exact: i128, exponent: Int, precision: Int) -> Rounde
 }
 
 fn shorten(exact: i128, exponent: Int, precision: Int) -> Rounded {
+  hint.no_inline()
+
   var magnitude = exact.abs()
   dropped = count_wide_digits(magnitude) - precision
   if dropped > 18 {
@@ -72,9 +76,10 @@ pub fn to_place(coefficient: Int, exponent: Int, place: Int) -> Rounded {
   }
 }
 
-// Returns the whole number that's nearest to quotient + remainder / divisor.
-fn half_to_even(quotient: Int, remainder: Int, divisor: Int) -> Int {
-  require quotient >= 0, 0 <= remainder < divisor
+// Returns the whole number that's nearest to quotient + remainder / divisor. The quotient may be an
+// estimate, which is off by less than a half before it's cut to a whole number.
+pub inline fn half_to_even(quotient: Int, remainder: Int, divisor: Int) -> Int {
+  require quotient >= 0, -(divisor / 2) < remainder < divisor + divisor / 2
 
   // The result is within a half of the true value, and it's even if it's just that far.
   spec twice_error = 2 * (result * divisor - (quotient * divisor + remainder))
@@ -105,4 +110,8 @@ inline fn Rounded.drop_zeros(edit self, count: Int, place: Int) {
     @coefficient /= unit
     @exponent += count
   }
+}
+
+pub inline fn Rounded.negated_if(self, is_negative: Bool) -> Rounded {
+  Rounded { ..self, coefficient: if is_negative { -@coefficient } else { @coefficient } }
 }
