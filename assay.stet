@@ -11,6 +11,7 @@ import decimal
 import hint
 import ./digits { count_digits, power_as_fraction, power_of_ten, wide_power_of_ten }
 import ./products
+import ./quotients
 import ./rounding { Rounded }
 import ./short_printing
 import ./short_reading { read_by_bytes, read_by_words }

@@ -93,41 +93,38 @@ pub inline fn Context.multiply(edit self, a: Number, b: Number) -> Number fails 
 
 // An inexact quotient has the full precision. An exact one keeps zeros only as far as long division
 // would write them, so 2.40 / 2 is 1.20, 1 / 4 is 0.25 and 6 / 0.02 is 300.
-pub fn Context.divide(edit self, a: Number, b: Number) -> Number fails Problem {
+pub inline fn Context.divide(edit self, a: Number, b: Number) -> Number fails Problem {
   claim never allocates
   claim terminates
   tested claim if succeeds { result.fits(@precision) }
-  claim (fails :division_by_zero) == (b.coefficient == 0)
+  tested claim (fails :division_by_zero) == (b.coefficient == 0)
+
+  // Testing the signs is quicker than removing and restoring them, and masses are seldom negative.
+  if a.coefficient > 0 and b.coefficient > 0 { return @accept(divide_magnitudes(a, b, @precision)) }
 
   if b.coefficient == 0 { fail :division_by_zero }
-
-  // Long division runs to the dividend's places less the divisor's, and at least to the units,
-  // unless the dividend itself stops short of them.
-  written_to = min(a.exponent - b.exponent, max(a.exponent, 0))
-  if a.coefficient == 0 { return @round_once(0, written_to) }
-
-  // With both at full length, one comparison finds the shift that gives `precision` digits.
-  (dividend, dividend_exponent) = a.at_full_length()
-  (divisor, divisor_exponent) = b.at_full_length()
-  shift = @precision - Int(dividend >= divisor)
-
-  quotient = rounding.from_quotient(
-    (a.coefficient < 0) != (b.coefficient < 0),
-    i128(dividend) * power_of_ten(shift),
-    divisor,
-    dividend_exponent - divisor_exponent - shift,
-    @precision,
-  )
-
-  @accept(if quotient.is_inexact { quotient } else { quotient.without_zeros_below(written_to) })
+  @accept(divide_signed(a, b, @precision))
 }
 
-// Returns a nonzero number's magnitude, padded with zeros to max_precision digits, and its
-// exponent.
-fn Number.at_full_length(self) -> (Int, Int) {
-  magnitude = @coefficient.abs()
-  zeros = max_precision - count_digits(magnitude)
-  (magnitude * power_of_ten(zeros), @exponent - zeros)
+fn divide_signed(a: Number, b: Number, precision: Precision) -> Rounded {
+  hint.no_inline()
+
+  if a.coefficient == 0 {
+    return Rounded { coefficient: 0, exponent: written_to(a, b), is_inexact: false }
+  }
+
+  divide_magnitudes(a, b, precision).negated_if((a.coefficient ^ b.coefficient) < 0)
+}
+
+inline fn divide_magnitudes(a: Number, b: Number, precision: Precision) -> Rounded {
+  exponent = a.exponent - b.exponent
+  quotients.divide(a.coefficient.abs(), b.coefficient.abs(), exponent, precision, written_to(a, b))
+}
+
+// Long division runs to the dividend's places less the divisor's, and at least to the units, unless
+// the dividend itself stops short of them.
+inline fn written_to(a: Number, b: Number) -> Int {
+  min(a.exponent - b.exponent, max(a.exponent, 0))
 }
 
 // Returns the number with exactly that many places after the point, rounding it or adding zeros.

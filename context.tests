@@ -351,3 +351,32 @@ test "multiplying by a power of ten agrees with longhand" {
     }
   }
 }
+
+test "quotients agree with longhand at both ends of every pair of bit widths" {
+  precision = each(1, 18)
+  a_bit = each(0..60)
+  ends = List.filled_by(60, bit => [1 << bit, min((2 << bit) - 1, 10.pow(18) - 1)])
+  for b_ends in ends {
+    for end in 0..2 {
+      a = Number.new(ends[a_bit][end], 0)
+      var context = Context.new(precision)
+      expect_longhand(edit context, :divide, a, Number.new(b_ends[1 - end], 0))
+    }
+  }
+}
+
+test "long quotients that are exact or are ties agree with longhand" (seed: u64) {
+  var rng = random.new(seed)
+  for _ in 0..50 {
+    common = with_digits(edit rng, rng.between(1, 6))
+    a = common * with_digits(edit rng, rng.between(1, 12))
+    b = common * 2.pow(rng.below(17)) * 5.pow(rng.below(11))
+    var context = Context.new(min(1 + rng.below(24), 18))
+    expect_longhand(
+      edit context,
+      :divide,
+      Number.new(a, -rng.below(9)),
+      Number.new(b, -rng.below(9)),
+    )
+  }
+}

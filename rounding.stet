@@ -90,28 +90,6 @@ pub inline fn half_to_even(quotient: Int, remainder: Int, divisor: Int) -> Int {
   quotient + Int(remainder + quotient % 2 > divisor - remainder)
 }
 
-// Removes the trailing zeros that stand for powers of ten below `place`.
-pub fn Rounded.without_zeros_below(self, place: Int) -> Rounded {
-  var trimmed = self
-
-  // There are at most 17, and these steps add up to any such count.
-  trimmed.drop_zeros(16, place)
-  trimmed.drop_zeros(8, place)
-  trimmed.drop_zeros(4, place)
-  trimmed.drop_zeros(2, place)
-  trimmed.drop_zeros(1, place)
-  trimmed
-}
-
-// This is inlined so that the divisor is a constant.
-inline fn Rounded.drop_zeros(edit self, count: Int, place: Int) {
-  unit = power_of_ten(count)
-  if @exponent + count <= place and @coefficient % unit == 0 {
-    @coefficient /= unit
-    @exponent += count
-  }
-}
-
 pub inline fn Rounded.negated_if(self, is_negative: Bool) -> Rounded {
   Rounded { ..self, coefficient: if is_negative { -@coefficient } else { @coefficient } }
 }

@@ -1,0 +1,105 @@
+// Divides and rounds with one hardware division.
+
+import arrays
+import hint
+import ./assay { Coefficient, Precision }
+import ./digits { Magnitude, Power, power_of_ten }
+import ./rounding { Rounded }
+
+// Rounds a / b * 10^exponent to `precision` digits. If that's exact, it then removes the trailing
+// zeros that stand for powers of ten below `written_to`. Both magnitudes are above zero.
+pub inline fn divide(
+  a: Magnitude,
+  b: Magnitude,
+  exponent: Int,
+  precision: Precision,
+  written_to: Int,
+) -> Rounded {
+  require a > 0, b > 0
+
+  // Scaling one of them brings the two within a factor of seven, so it stays under 2^63. Then one
+  // comparison finds the shift that gives `precision` digits.
+  gap = b.leading_zeros() - a.leading_zeros() + 63
+  dividend = u64(a * balances.dividend_scales[gap])
+  divisor = u64(b * balances.divisor_scales[gap])
+  limit = power_of_ten(precision)
+  least = power_of_ten(precision - 1)
+  is_long = dividend >= divisor
+  scale = if is_long { least } else { limit }
+  last_place = exponent + balances.exponents[gap] - precision + Int(is_long)
+
+  // Adding half the divisor makes the division itself round, with a tie going up.
+  half = divisor / 2
+  numerator = i128(dividend) * u64(scale) + half
+  (nearest, remainder) = u64.wrap(numerator >> 64).div_wide(u64.wrap(numerator), divisor)
+
+  if remainder == half { return without_zeros_below(nearest, last_place, written_to) }
+
+  // Only an even divisor can give a tie.
+  is_tie = (remainder | (divisor % 2)) == 0
+  if is_tie or nearest >= u64(limit) { return settle(nearest, is_tie, last_place, precision) }
+  Rounded { coefficient: Int(nearest), exponent: last_place, is_inexact: true }
+}
+
+// Brings a tie back to the even digit, and takes the extra zero off 9.99 that became 10.00.
+fn settle(rounded_up: u64, is_tie: Bool, exponent: Int, precision: Precision) -> Rounded {
+  hint.no_inline()
+
+  nearest = Int(if is_tie { rounded_up - rounded_up % 2 } else { rounded_up })
+  if nearest == power_of_ten(precision) {
+    Rounded { coefficient: nearest / 10, exponent: exponent + 1, is_inexact: true }
+  } else {
+    Rounded { coefficient: nearest, exponent, is_inexact: true }
+  }
+}
+
+fn without_zeros_below(magnitude: u64, exponent: Int, place: Int) -> Rounded {
+  hint.no_inline()
+
+  var trimmed = Trimmed { magnitude, room: place - exponent }
+
+  // There are at most 17, and these steps add up to any such count.
+  trimmed.drop_zeros(16)
+  trimmed.drop_zeros(8)
+  trimmed.drop_zeros(4)
+  trimmed.drop_zeros(2)
+  trimmed.drop_zeros(1)
+  Rounded { coefficient: Int(trimmed.magnitude), exponent: place - trimmed.room, is_inexact: false }
+}
+
+// `room` is how many more zeros may go.
+data Trimmed { magnitude: u64, room: Int }
+
+// Multiplying by the inverse of 5^count and rotating by `count` divides a multiple of 10^count
+// exactly, and takes any other number above every such quotient. That needs no branch.
+inline fn Trimmed.drop_zeros(edit self, count: Int) {
+  shorter = (@magnitude *% inverses[count]).rotate_right(count)
+  bound = if count <= @room { u64.max_value() / u64(power_of_ten(count)) } else { 0 }
+  room = @room - count
+  @room = if shorter <= bound { room } else { @room }
+  @magnitude = if shorter <= bound { shorter } else { @magnitude }
+}
+
+// The inverses of the powers of five, modulo 2^64.
+const inverses: [u64; 17] = make_inverses()
+
+fn make_inverses() -> [u64; 17] {
+  var table = [u64(1); 17]
+  for n in 1..17 { table[n] = table[n - 1] *% 0xcccc_cccc_cccc_cccd }
+  table
+}
+
+// For each gap between two numbers' widths in bits, from -63 to 63, the nearest power of ten.
+data Balances { exponents: [i8; 127], dividend_scales: [Power; 127], divisor_scales: [Power; 127] }
+
+const balances: Balances = make_balances()
+
+fn make_balances() -> Balances {
+  // 1233 / 4096 is nearly log10(2). No two magnitudes need more than 18.
+  exponents: [i8; 127] = arrays.filled_by(i => i8((((i - 63) * 1233 + 2048) >> 12).clamp(-18, 18)))
+  Balances {
+    exponents,
+    dividend_scales: arrays.map(exponents, n => power_of_ten(max(-Int(n), 0))),
+    divisor_scales: arrays.map(exponents, n => power_of_ten(max(Int(n), 0))),
+  }
+}
