@@ -9,7 +9,7 @@ part context, text
 
 import decimal
 import hint
-import ./digits { count_digits, power_as_fraction, power_of_ten, wide_power_of_ten }
+import ./digits { Length, count_digits, power_as_fraction, power_of_ten, wide_power_of_ten }
 import ./products
 import ./quotients
 import ./rounding { Rounded }

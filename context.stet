@@ -129,11 +129,28 @@ inline fn written_to(a: Number, b: Number) -> Int {
 
 // Returns the number with exactly that many places after the point, rounding it or adding zeros.
 // -1 rounds to tens. It fails with `:too_many_digits` if the precision has no room for them all.
-pub fn Context.round(edit self, number: Number, places: Int) -> Number fails Problem {
+pub inline fn Context.round(edit self, number: Number, places: Int) -> Number fails Problem {
   claim never allocates
   claim terminates
   tested claim if succeeds { result.fits(@precision) }
-  claim if succeeds { result.exponent == -places }
+  tested claim if succeeds { result.exponent == -places }
+
+  if -(max_exponent - max_precision) <= places <= -min_exponent
+      and number.coefficient >= 0
+      and Length.of(-places - number.exponent) is some(dropped) {
+    (nearest, is_inexact) = rounding.drop_digits(number.coefficient, dropped)
+    if nearest < power_of_ten(@precision) {
+      @is_inexact = @is_inexact | is_inexact
+      return Number { coefficient: nearest, exponent: -places }
+    }
+  }
+
+  @round_any(number, places)
+}
+
+// Also handles a negative number, adding zeros, the edges of the range and the failures.
+fn Context.round_any(edit self, number: Number, places: Int) -> Number fails Problem {
+  hint.no_inline()
 
   if places < -max_exponent { fail :overflow }
   if -places <= number.exponent { return number.padded_to(-places, @precision) }

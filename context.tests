@@ -380,3 +380,16 @@ test "long quotients that are exact or are ties agree with longhand" (seed: u64)
     )
   }
 }
+
+test "rounding agrees with longhand on both sides of each tie and each exact figure" {
+  dropped = each(1..=18)
+  half = 10.pow(dropped) / 2
+  for halves in [1, 2, 3, 10.pow(18) / half - 2, 10.pow(18) / half - 1, 10.pow(18) / half] {
+    for digits in max(halves * half - 1, 0)..=min(halves * half + 1, 10.pow(18) - 1) {
+      var context = Context.new(18)
+      number = Number.new(digits, -2 - dropped)
+      answer = longhand.round(on_paper(number), 2, 18)
+      expect_answer(edit context, answer, (edit it) => it.round(number, 2))
+    }
+  }
+}

@@ -1,8 +1,9 @@
 // Rounds exact results, half to even. It knows nothing of the exponent's range or of the flag.
 
+import arrays
 import hint
-import ./assay { Coefficient, Precision }
-import ./digits { count_wide_digits, power_of_ten }
+import ./assay { Coefficient }
+import ./digits { Length, Magnitude, count_wide_digits, power_of_ten }
 
 // The value coefficient * 10^exponent, and whether that differs from the exact result.
 pub data Rounded { coefficient: Coefficient, exponent: Int, is_inexact: Bool }
@@ -57,29 +58,32 @@ pub inline fn from_quotient(
   }
 }
 
-// Rounds coefficient * 10^exponent to a multiple of 10^place, which is a coarser place. The
-// coefficient has at most 18 digits.
-pub fn to_place(coefficient: Int, exponent: Int, place: Int) -> Rounded {
-  dropped = place - exponent
-  if dropped > 18 {
+// Rounds coefficient * 10^exponent to a multiple of 10^place, which is a coarser place.
+pub fn to_place(coefficient: Coefficient, exponent: Int, place: Int) -> Rounded {
+  if place - exponent > 18 {
     return Rounded { coefficient: 0, exponent: place, is_inexact: coefficient != 0 }
   }
 
-  magnitude = coefficient.abs()
-  unit = power_of_ten(dropped)
-  nearest = half_to_even(magnitude / unit, magnitude % unit, unit)
-
-  Rounded {
-    coefficient: if coefficient < 0 { -nearest } else { nearest },
-    exponent: place,
-    is_inexact: magnitude % unit != 0,
-  }
+  (nearest, is_inexact) = drop_digits(coefficient.abs(), place - exponent)
+  Rounded { coefficient: nearest, exponent: place, is_inexact }.negated_if(coefficient < 0)
 }
+
+// Returns magnitude / 10^count, rounded, and whether that's inexact.
+pub inline fn drop_digits(magnitude: Magnitude, count: Length) -> (Int, Bool) {
+  // A magnitude is under 2^60, so the estimate is short by less than a sixteenth.
+  unit = power_of_ten(count)
+  estimate = Int(u64(magnitude).mul_high(reciprocals[count]))
+  remainder = magnitude - estimate * unit
+  (half_to_even(estimate, remainder, unit), (remainder != 0) & (remainder != unit))
+}
+
+// The reciprocals of the powers of ten, in 2^64ths, rounded down.
+const reciprocals: [u64; 19] = arrays.filled_by(n => u64.max_value() / u64(power_of_ten(n)))
 
 // Returns the whole number that's nearest to quotient + remainder / divisor. The quotient may be an
 // estimate, which is off by less than a half before it's cut to a whole number.
 pub inline fn half_to_even(quotient: Int, remainder: Int, divisor: Int) -> Int {
-  require quotient >= 0, -(divisor / 2) < remainder < divisor + divisor / 2
+  proved require quotient >= 0, -divisor < 2 * remainder < 3 * divisor
 
   // The result is within a half of the true value, and it's even if it's just that far.
   spec twice_error = 2 * (result * divisor - (quotient * divisor + remainder))
