@@ -56,13 +56,13 @@ pub type Length = Int where 1 <= it <= 18
 
 // A magnitude's leading zero bits leave two counts of digits that it could have. For each count of
 // such bits, this has those two, and the least number that has the longer.
-data Lengths { shorter: [Length; 64], longer: [Length; 64], least: [Power; 64] }
+data Lengths { shorter: [Length; 65], longer: [Length; 65], least: [Power; 65] }
 
 const lengths: Lengths = make_lengths()
 
 fn make_lengths() -> Lengths {
   // No magnitude has fewer than four such bits, so the first four entries are never read.
-  shorter: [Length; 64] = arrays.filled_by(zeros => "{1 << (63 - max(zeros, 4))}".size)
+  shorter: [Length; 65] = arrays.filled_by(zeros => "{(u64(1) << 63) >> zeros.clamp(4, 63)}".size)
   Lengths {
     shorter,
     longer: arrays.map(shorter, count => Length(min(count + 1, 18))),
@@ -72,7 +72,7 @@ fn make_lengths() -> Lengths {
 
 // Zero counts as one digit.
 pub inline fn count_digits(magnitude: Magnitude) -> Length {
-  zeros = (magnitude | 1).leading_zeros()
+  zeros = magnitude.leading_zeros()
   shorter = lengths.shorter[zeros]
   longer = lengths.longer[zeros]
   if magnitude < lengths.least[zeros] { shorter } else { longer }

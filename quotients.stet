@@ -20,17 +20,17 @@ pub inline fn divide(
   // Scaling one of them brings the two within a factor of seven, so it stays under 2^63. Then one
   // comparison finds the shift that gives `precision` digits.
   gap = b.leading_zeros() - a.leading_zeros() + 63
-  dividend = u64(a * balances.dividend_scales[gap])
+  dividend = a * balances.dividend_scales[gap]
   divisor = u64(b * balances.divisor_scales[gap])
   limit = power_of_ten(precision)
   least = power_of_ten(precision - 1)
-  is_long = dividend >= divisor
-  scale = if is_long { least } else { limit }
+  is_long = u64(dividend) >= divisor
+  scale: Power = if is_long { least } else { limit }
   last_place = exponent + balances.exponents[gap] - precision + Int(is_long)
 
   // Adding half the divisor makes the division itself round, with a tie going up.
   half = divisor / 2
-  numerator = i128(dividend) * u64(scale) + half
+  numerator = i128(dividend) * scale + half
   (nearest, remainder) = u64.wrap(numerator >> 64).div_wide(u64.wrap(numerator), divisor)
 
   if remainder == half { return without_zeros_below(nearest, last_place, written_to) }

@@ -3,7 +3,7 @@
 import arrays
 import hint
 import ./assay { Coefficient }
-import ./digits { Length, Magnitude, count_wide_digits, power_of_ten }
+import ./digits { Length, Magnitude, Power, count_wide_digits, power_of_ten }
 
 // The value coefficient * 10^exponent, and whether that differs from the exact result.
 pub data Rounded { coefficient: Coefficient, exponent: Int, is_inexact: Bool }
@@ -80,18 +80,19 @@ pub inline fn drop_digits(magnitude: Magnitude, count: Length) -> (Int, Bool) {
 // The reciprocals of the powers of ten, in 2^64ths, rounded down.
 const reciprocals: [u64; 19] = arrays.filled_by(n => u64.max_value() / u64(power_of_ten(n)))
 
-// Returns the whole number that's nearest to quotient + remainder / divisor. The quotient may be an
-// estimate, which is off by less than a half before it's cut to a whole number.
-pub inline fn half_to_even(quotient: Int, remainder: Int, divisor: Int) -> Int {
-  proved require quotient >= 0, -divisor < 2 * remainder < 3 * divisor
+// Returns the whole number that's nearest to quotient + remainder / unit, where the unit is even.
+// The quotient may be an estimate, which was off by less than a half before it was cut to a whole
+// number.
+pub inline fn half_to_even(quotient: Int, remainder: Int, unit: Power) -> Int {
+  proved require quotient >= 0, unit % 2 == 0, -unit < 2 * remainder < 3 * unit
 
   // The result is within a half of the true value, and it's even if it's just that far.
-  spec twice_error = 2 * (result * divisor - (quotient * divisor + remainder))
-  claim -divisor <= twice_error <= divisor
-  claim if twice_error == divisor or twice_error == -divisor { result % 2 == 0 }
+  spec twice_error = 2 * (result * unit - (quotient * unit + remainder))
+  claim -unit <= twice_error <= unit
+  claim if twice_error == unit or twice_error == -unit { result % 2 == 0 }
 
   // An odd quotient tips a tie upward, with no branch to mispredict.
-  quotient + Int(remainder + quotient % 2 > divisor - remainder)
+  quotient + Int(remainder > (unit >> 1) - (quotient & 1))
 }
 
 pub inline fn Rounded.negated_if(self, is_negative: Bool) -> Rounded {

@@ -6,7 +6,7 @@ import ./digits { count_digits }
 const max_digits = 12
 
 // The text is the first `size` characters.
-pub data Printed { characters: [Ascii; 16], size: Int }
+pub data Printed { characters: [Ascii; 16], size: u8 }
 
 // Prints coefficient * 10^exponent. Returns none if it's negative, stops short of the units, or has
 // over 12 digits, counting the zeros in front of one such as 0.005.
@@ -23,26 +23,31 @@ pub inline fn print(coefficient: Int, exponent: Int) -> Printed? {
 
   // The size comes from the number and not from its text, since a caller who copies the text has to
   // wait for it.
-  places = -exponent
-  shown = max(count_digits(coefficient), places + 1)
+  shape = shape_of(-exponent, count_digits(coefficient))
 
-  var order = [u8(0); 16], characters: [Ascii; 16] = [0; 16]
-  for k in 0..16 { order[k] = tables.layouts[places][max_digits - shown + k] }
+  // The mask changes nothing, but without it the compiler doesn't make this one shuffle.
+  order = tables.orders[shape]
+  var characters: [Ascii; 16] = [0; 16]
   for k in 0..16 { characters[k] = row[order[k] & 15] }
-  Printed { characters, size: shown + Int(places > 0) }
+  Printed { characters, size: tables.sizes[shape] }
 }
 
-// These are in one record so that one register can point to both.
+// A number's shape is its places and its count of digits.
+inline fn shape_of(places: Int, length: Int) -> Int { (length - 1) * max_digits + places }
+
+const shape_count = max_digits * max_digits
+
+// These are in one record so that one register can point to them all.
 data Tables {
-  // "000." to "999.". The point fills out four bytes, and gives the layouts one to pick.
+  // "000." to "999.". The point fills out four bytes, and gives the orders one to pick.
   triples: [[Ascii; 4]; 1000] = [['.'; 4]; 1000],
 
-  // For each count of places, the lanes that spell all 12 digits and the point. Leading zeros are
-  // skipped by starting further along.
-  layouts: [[u8; 32]; max_digits] = [[point_lane; 32]; max_digits],
+  // For each shape, the lanes that spell the text, and how many of them there are.
+  orders: [[u8; 16]; shape_count] = [[0; 16]; shape_count],
+  sizes: [u8; shape_count] = [0; shape_count],
 }
 
-const point_lane: u8 = 3
+const point_lane = 3
 
 const tables: Tables = make_tables()
 
@@ -53,9 +58,16 @@ fn make_tables() -> Tables {
   }
 
   for places in 0..max_digits {
-    for digit in 0..max_digits {
-      is_after_point = digit >= max_digits - places
-      made.layouts[places][digit + Int(is_after_point)] = u8(digit / 3 * 4 + digit % 3)
+    for length in 1..=max_digits {
+      var lanes = List<Int>()
+      for digit in max_digits - max(length, places + 1)..max_digits {
+        if digit == max_digits - places { lanes.push(point_lane) }
+        lanes.push(digit / 3 * 4 + digit % 3)
+      }
+
+      shape = shape_of(places, length)
+      made.sizes[shape] = u8(lanes.size)
+      for k, lane in lanes { made.orders[shape][k] = u8(lane) }
     }
   }
 
