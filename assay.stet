@@ -54,6 +54,7 @@ Problem is Shown {
 // Returns coefficient * 10^exponent, with exactly those digits.
 pub fn Number.new(coefficient: Int, exponent: Int) -> Number fails Problem {
   digits = Coefficient.of(coefficient) else fail :too_many_digits
+  if is_clear_of_edges(exponent) { return Number { coefficient: digits, exponent } }
   if exponent > max_exponent { fail :overflow }
 
   first_place = exponent + (count_digits(digits.abs()) - 1)
@@ -67,18 +68,13 @@ pub fn Number.new(coefficient: Int, exponent: Int) -> Number fails Problem {
 pub inline fn Number.compare(self, other: Number) -> Int {
   claim never allocates
 
-  (left, right) = aligned(self, other) else return @compare_wide(other)
-  Int(left > right) - Int(left < right)
-}
-
-fn Number.compare_wide(self, other: Number) -> Int {
-  hint.no_inline()
+  if aligned(self, other) is some((left, right)) { return Int(left > right) - Int(left < right) }
 
   // A shift of max_precision places already puts any digit beyond all of the other number's.
   gap = (@exponent - other.exponent).clamp(-max_precision, max_precision)
-  left = i128(@coefficient) * power_of_ten(max(gap, 0))
-  right = i128(other.coefficient) * power_of_ten(max(-gap, 0))
-  Int(left > right) - Int(left < right)
+  (own_scale, other_scale) = power_as_fraction(gap)
+  difference = i128(@coefficient) * own_scale - i128(other.coefficient) * other_scale
+  Int(difference >> 127) | Int(difference != 0)
 }
 
 // Returns both coefficients, written out to the finer number's last place, unless that may take

@@ -136,19 +136,19 @@ pub inline fn Context.round(edit self, number: Number, places: Int) -> Number fa
   tested claim if succeeds { result.exponent == -places }
 
   if -(max_exponent - max_precision) <= places <= -min_exponent
-      and number.coefficient >= 0
       and Length.of(-places - number.exponent) is some(dropped) {
-    (nearest, is_inexact) = rounding.drop_digits(number.coefficient, dropped)
+    (nearest, is_inexact) = rounding.drop_digits(number.coefficient.abs(), dropped)
     if nearest < power_of_ten(@precision) {
       @is_inexact = @is_inexact | is_inexact
-      return Number { coefficient: nearest, exponent: -places }
+      coefficient = if number.coefficient < 0 { -nearest } else { nearest }
+      return Number { coefficient, exponent: -places }
     }
   }
 
   @round_any(number, places)
 }
 
-// Also handles a negative number, adding zeros, the edges of the range and the failures.
+// Also handles adding zeros, the edges of the range and the failures.
 fn Context.round_any(edit self, number: Number, places: Int) -> Number fails Problem {
   hint.no_inline()
 

@@ -8,6 +8,13 @@ const max_digits = 12
 // The text is the first `size` characters.
 pub data Printed { characters: [Ascii; 16], size: u8 }
 
+pub inline fn Printed.add_to(self, edit out: Text) {
+  // Copying all 16 bytes and cutting some off takes no branch on the length.
+  end = out.size + @size
+  out.add(@characters.as_str())
+  out.truncate(end)
+}
+
 // Prints coefficient * 10^exponent. Returns none if it's negative, stops short of the units, or has
 // over 12 digits, counting the zeros in front of one such as 0.005.
 pub inline fn print(coefficient: Int, exponent: Int) -> Printed? {

@@ -76,11 +76,7 @@ fn Number.text_in_any_form(self) -> Text {
 // Appends what "{number}" gives, without making a Text of its own.
 pub inline fn Number.print_to(self, edit out: Text) {
   short = short_printing.print(@coefficient, @exponent) else return @print_any_form_to(edit out)
-
-  // Copying all 16 bytes and cutting some off takes no branch on the length.
-  end = out.size + short.size
-  out.add(short.characters.as_str())
-  out.truncate(end)
+  short.add_to(edit out)
 }
 
 fn Number.print_any_form_to(self, edit out: Text) {
@@ -88,6 +84,8 @@ fn Number.print_any_form_to(self, edit out: Text) {
 
   if @coefficient < 0 { out.push('-') }
   magnitude = @coefficient.abs()
+  if short_printing.print(magnitude, @exponent) is some(short) { return short.add_to(edit out) }
+
   later_digits = count_digits(magnitude) - 1
   first_place = @exponent + later_digits
 
