@@ -30,7 +30,7 @@ pub inline fn Context.add(edit self, a: Number, b: Number) -> Number fails Probl
 
   // A total of readings from one balance is exact for as long as the precision has room for it.
   spec sum = a.coefficient + b.coefficient
-  tested claim if a.exponent == b.exponent
+  claim if a.exponent == b.exponent
       and -900 <= a.exponent <= 900
       and max(sum, -sum) < 10.pow(@precision) {
     succeeds
@@ -97,7 +97,7 @@ pub inline fn Context.divide(edit self, a: Number, b: Number) -> Number fails Pr
   claim never allocates
   claim terminates
   tested claim if succeeds { result.fits(@precision) }
-  tested claim (fails :division_by_zero) == (b.coefficient == 0)
+  claim (fails :division_by_zero) == (b.coefficient == 0)
 
   // Testing the signs is quicker than removing and restoring them, and masses are seldom negative.
   if a.coefficient > 0 and b.coefficient > 0 { return @accept(divide_magnitudes(a, b, @precision)) }
@@ -133,7 +133,7 @@ pub inline fn Context.round(edit self, number: Number, places: Int) -> Number fa
   claim never allocates
   claim terminates
   tested claim if succeeds { result.fits(@precision) }
-  tested claim if succeeds { result.exponent == -places }
+  claim if succeeds { result.exponent == -places }
 
   if -(max_exponent - max_precision) <= places <= -min_exponent
       and Length.of(-places - number.exponent) is some(dropped) {

@@ -79,7 +79,7 @@ inline fn scale(a: Magnitude, b: Magnitude, exponent: Int, precision: Precision)
 
   // The remainder is small, so the low 64 bits of each product are enough to find it.
   remainder = Int.wrap(widened *% padded -% estimate *% unit)
-  nearest = half_to_even(Int(estimate), remainder, unit)
+  nearest = half_to_even(Int(estimate), remainder, unit / 2)
   if nearest >= power_of_ten(precision) { return none }
 
   Rounded {

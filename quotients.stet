@@ -41,16 +41,12 @@ pub inline fn divide(
   Rounded { coefficient: Int(nearest), exponent: last_place, is_inexact: true }
 }
 
-// Brings a tie back to the even digit, and takes the extra zero off 9.99 that became 10.00.
+// Brings a tie back to the even digit, and deals with a carry.
 fn settle(rounded_up: u64, is_tie: Bool, exponent: Int, precision: Precision) -> Rounded {
   hint.no_inline()
 
   nearest = Int(if is_tie { rounded_up - rounded_up % 2 } else { rounded_up })
-  if nearest == power_of_ten(precision) {
-    Rounded { coefficient: nearest / 10, exponent: exponent + 1, is_inexact: true }
-  } else {
-    Rounded { coefficient: nearest, exponent, is_inexact: true }
-  }
+  rounding.after_carry(nearest, exponent, true, precision)
 }
 
 fn without_zeros_below(magnitude: u64, exponent: Int, place: Int) -> Rounded {

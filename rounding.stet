@@ -2,14 +2,14 @@
 
 import arrays
 import hint
-import ./assay { Coefficient }
-import ./digits { Length, Magnitude, Power, count_wide_digits, power_of_ten }
+import ./assay { Coefficient, Precision }
+import ./digits { Length, Magnitude, count_wide_digits, power_of_ten }
 
 // The value coefficient * 10^exponent, and whether that differs from the exact result.
 pub data Rounded { coefficient: Coefficient, exponent: Int, is_inexact: Bool }
 
 // Rounds exact * 10^exponent to at most `precision` digits. `exact` has at most 37.
-pub inline fn to_precision(exact: i128, exponent: Int, precision: Int) -> Rounded {
+pub inline fn to_precision(exact: i128, exponent: Int, precision: Precision) -> Rounded {
   limit = power_of_ten(precision)
   if -limit < exact < limit {
     return Rounded { coefficient: Int(exact), exponent, is_inexact: false }
@@ -18,7 +18,7 @@ pub inline fn to_precision(exact: i128, exponent: Int, precision: Int) -> Rounde
   shorten(exact, exponent, precision)
 }
 
-fn shorten(exact: i128, exponent: Int, precision: Int) -> Rounded {
+fn shorten(exact: i128, exponent: Int, precision: Precision) -> Rounded {
   hint.no_inline()
 
   var magnitude = exact.abs()
@@ -27,35 +27,28 @@ fn shorten(exact: i128, exponent: Int, precision: Int) -> Rounded {
     magnitude = cut_to_odd(magnitude, power_of_ten(dropped - 18))
   }
 
-  from_quotient(exact < 0, magnitude, power_of_ten(min(dropped, 18)), exponent + dropped, precision)
+  unit = power_of_ten(min(dropped, 18))
+  (quotient, remainder) = u64(magnitude >> 64).div_wide(u64.wrap(magnitude), u64(unit))
+  nearest = half_to_even(Int(quotient), Int(remainder), unit >> 1)
+  after_carry(nearest, exponent + dropped, remainder != 0, precision).negated_if(exact < 0)
+}
+
+// 9.99 can round up to 10.00, which has a zero too many.
+pub inline fn after_carry(
+  nearest: Int,
+  exponent: Int,
+  is_inexact: Bool,
+  precision: Precision,
+) -> Rounded {
+  has_carried = nearest == power_of_ten(precision)
+  coefficient = if has_carried { power_of_ten(precision - 1) } else { nearest }
+  Rounded { coefficient, exponent: exponent + Int(has_carried), is_inexact }
 }
 
 // Drops digits that are too far down to matter, except in whether they were all zeros. If they
 // weren't, the result is odd, so the rounding that follows can't take it for exact or for a tie.
 fn cut_to_odd(magnitude: i128, unit: Int) -> i128 {
   (magnitude / unit) | Int(magnitude % unit != 0)
-}
-
-// Rounds dividend / divisor * 10^exponent, where the whole quotient has at most `precision` digits.
-pub inline fn from_quotient(
-  is_negative: Bool,
-  dividend: i128,
-  divisor: Int,
-  exponent: Int,
-  precision: Int,
-) -> Rounded {
-  (quotient, remainder) = u64(dividend >> 64).div_wide(u64.wrap(dividend), u64(divisor))
-  nearest = half_to_even(Int(quotient), Int(remainder), divisor)
-
-  // 9.99 can round up to 10.00, which has a zero too many.
-  has_carried = nearest == power_of_ten(precision)
-  magnitude = if has_carried { power_of_ten(precision - 1) } else { nearest }
-
-  Rounded {
-    coefficient: if is_negative { -magnitude } else { magnitude },
-    exponent: exponent + Int(has_carried),
-    is_inexact: remainder != 0,
-  }
 }
 
 // Rounds coefficient * 10^exponent to a multiple of 10^place, which is a coarser place.
@@ -74,25 +67,26 @@ pub inline fn drop_digits(magnitude: Magnitude, count: Length) -> (Int, Bool) {
   unit = power_of_ten(count)
   estimate = Int(u64(magnitude).mul_high(reciprocals[count]))
   remainder = magnitude - estimate * unit
-  (half_to_even(estimate, remainder, unit), (remainder != 0) & (remainder != unit))
+  (half_to_even(estimate, remainder, unit >> 1), (remainder != 0) & (remainder != unit))
 }
 
 // The reciprocals of the powers of ten, in 2^64ths, rounded down.
 const reciprocals: [u64; 19] = arrays.filled_by(n => u64.max_value() / u64(power_of_ten(n)))
 
-// Returns the whole number that's nearest to quotient + remainder / unit, where the unit is even.
-// The quotient may be an estimate, which was off by less than a half before it was cut to a whole
-// number.
-pub inline fn half_to_even(quotient: Int, remainder: Int, unit: Power) -> Int {
-  proved require quotient >= 0, unit % 2 == 0, -unit < 2 * remainder < 3 * unit
+type Half = Int where 0 < it <= 500_000_000_000_000_000
+
+// Returns the whole number that's nearest to quotient + remainder / (2 * half). The quotient may be
+// an estimate, and the `require` checks that it was a good enough one.
+pub inline fn half_to_even(quotient: Int, remainder: Int, half: Half) -> Int {
+  require -half < remainder < 3 * half
 
   // The result is within a half of the true value, and it's even if it's just that far.
-  spec twice_error = 2 * (result * unit - (quotient * unit + remainder))
-  claim -unit <= twice_error <= unit
-  claim if twice_error == unit or twice_error == -unit { result % 2 == 0 }
+  spec error = (result - quotient) * 2 * half - remainder
+  claim -half <= error <= half
+  claim if error == half or error == -half { result % 2 == 0 }
 
   // An odd quotient tips a tie upward, with no branch to mispredict.
-  quotient + Int(remainder > (unit >> 1) - (quotient & 1))
+  quotient + Int(remainder > half - (quotient & 1))
 }
 
 pub inline fn Rounded.negated_if(self, is_negative: Bool) -> Rounded {
