@@ -62,7 +62,7 @@ const unit = 1_000_000_000_000_000_000
 inline fn scale(a: Magnitude, b: Magnitude, exponent: Int, precision: Precision) -> Rounded? {
   // The factor is taken as padded / unit, which is from 0.1 up to 1.
   length = count_digits(b)
-  padded = u64(b) *% u64(power_of_ten(18 - length))
+  padded: Magnitude = b * power_of_ten(18 - length)
 
   // A change of units only moves the point.
   if padded == unit / 10 {
@@ -78,7 +78,7 @@ inline fn scale(a: Magnitude, b: Magnitude, exponent: Int, precision: Precision)
   (widened, estimate) = if is_short { (u64(a) * 10, tenfold) } else { (u64(a), onefold) }
 
   // The remainder is small, so the low 64 bits of each product are enough to find it.
-  remainder = Int.wrap(widened *% padded -% estimate *% unit)
+  remainder = Int.wrap(widened *% u64(padded) -% estimate *% unit)
   nearest = half_to_even(Int(estimate), remainder, unit / 2)
   if nearest >= power_of_ten(precision) { return none }
 
@@ -92,5 +92,7 @@ inline fn scale(a: Magnitude, b: Magnitude, exponent: Int, precision: Precision)
 // 2^64 / unit is 18 and this many 2^64ths.
 const excess = u64((((i128(1) << 64) % unit) << 64) / unit)
 
-// Returns n / unit in 2^64ths, to within 0.56 of one. `n` is less than `unit`.
-inline fn in_binary(n: u64) -> u64 { n *% 18 +% (((n *% 2).mul_high(excess) + 1) >> 1) }
+// Returns n / unit in 2^64ths, to within 0.56 of one.
+inline fn in_binary(n: Magnitude) -> u64 {
+  u64(n) * 18 + (((u64(n) * 2).mul_high(excess) + 1) >> 1)
+}

@@ -31,7 +31,7 @@ pub inline fn divide(
   // Adding half the divisor makes the division itself round, with a tie going up.
   half = divisor / 2
   numerator = i128(dividend) * scale + half
-  (nearest, remainder) = u64.wrap(numerator >> 64).div_wide(u64.wrap(numerator), divisor)
+  (nearest, remainder) = u64(numerator >> 64).div_wide(u64.wrap(numerator), divisor)
 
   if remainder == half { return without_zeros_below(nearest, last_place, written_to) }
 

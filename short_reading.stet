@@ -15,7 +15,7 @@ pub inline fn read_by_words(text: [u8]) -> (Int, Int)? {
 
   // The tail is the last eight bytes, and the head is the four before those. Each byte becomes its
   // digit's value, and those that the text is too short to fill become leading zeros.
-  overlap = u64(text.load_le32(max(size - 8, 0))) *% tables.tail_shift[size]
+  overlap = u64(text.load_le32(max(size - 8, 0))) * tables.tail_shift[size]
   tail = (overlap | (u64(text.load_le32(size - 4)) << 32)) ^ tables.tail_zeros[size]
   head = (text.load_le32(0) ^ 0x3030_3030) *% tables.head_shift[size]
 
@@ -28,7 +28,7 @@ pub inline fn read_by_words(text: [u8]) -> (Int, Int)? {
   if (strays & (ones * 0x80)) != 0 { return none }
 
   // The digits before the point move up a byte, to close the gap.
-  closed = digits +% (digits & tables.before_point[point]) *% 255
+  closed = digits + (digits & tables.before_point[point]) * 255
   coefficient = four_digits(head) * tables.head_unit[point] + eight_digits(closed)
   (coefficient, Int(tables.exponent[point]))
 }
@@ -45,17 +45,20 @@ inline fn four_digits(digits: u32) -> Int {
   Int((twos *% ((100 << 16) + 1)) >> 16)
 }
 
+type TailShift = u64 where it <= 1 << 32
+type SevenBytes = u64 where it < 1 << 56
+
 // These are in one record so that one register can point to them all.
 data Tables {
   // By the text's size. A shift is a power of two to multiply by, so that 0 can drop every byte.
-  tail_shift: [u64; max_size + 1] = [0; max_size + 1],
+  tail_shift: [TailShift; max_size + 1] = [0; max_size + 1],
   tail_zeros: [u64; max_size + 1] = [0; max_size + 1],
   head_shift: [u32; max_size + 1] = [0; max_size + 1],
 
   // By the point's position in the tail. The defaults are for a text with no point.
   point_bits: [u64; 9] = [0; 9],
   headroom: [u64; 9] = [ones * (0x7f - 9); 9],
-  before_point: [u64; 9] = [0; 9],
+  before_point: [SevenBytes; 9] = [0; 9],
   head_unit: [u32; 9] = [100_000_000; 9],
   exponent: [i8; 9] = [0; 9],
 }
