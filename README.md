@@ -31,6 +31,7 @@ demo/main.stet is a small worksheet to start from. Build and run it with `stet b
 | `Number.parse(text)` | Reads `2.50`, `-.5` or `1.20e3` exactly. Spaces and separators are malformed. |
 | `Number.new(250, -2)` | Makes 2.50 from its `coefficient` and `exponent`, which you can read back. |
 | `"{number}"` | Prints it, so that it reads back with the same digits and zeros. |
+| `number.print_to(edit text)` | Appends the same to a Text. It's the quicker way to print many. |
 | `a.compare(b)` | Returns -1, 0 or 1, by value. **`==` compares the zeros too,** so `2.50 != 2.5`. |
 | `Context.new(precision)` | Starts a calculation, with 1 to 18 digits. Check a precision from outside with `Precision.of(n)`. You can set `context.precision` later. |
 | `context.add(a, b)`, `subtract`, `multiply`, `divide` | Uses every digit of `a` and `b`, and rounds the answer to the precision. |
@@ -57,7 +58,15 @@ As far as the precision allows:
 A number that stops short of the units prints with an exponent, so 1250 rounded to hundreds is `1.2e3`. So does one that's smaller than 1e-18. There's no negative zero, infinity or NaN.
 
 ## Speed
-A Number is two machine words. bench/main.stet carries ten million weighings through a tare, a ratio, a scaling, a rounding and three totals in about 0.6 s, on one core of a Xeon server.
+A Number is two machine words, and the package's tables take about 12 KB. These times are for ten million weighings, on one core of a shared Xeon server whose speed varies by about a third.
+
+| Load | Time |
+|-|-|
+| bench/laboratory.stet parses three readings, works out a fineness, compares it, keeps three totals and prints two figures. Precisions of 18 and 9 take about as long. | 1.3 s |
+| The same, with `print_to` in place of interpolation | 0.9 s |
+| bench/main.stet has only the arithmetic: a tare, a ratio, a scaling, a rounding and three totals | 0.3 s |
+
+The quickest cases are numbers that aren't negative, text of 4 to 12 characters with up to seven places, printed numbers of up to 12 digits, and sums that need no rounding. In a chain of products, put the running result first and the factor second.
 
 ## What's proved, and what's tested
 Proved:
@@ -66,11 +75,11 @@ Proved:
 - `divide` reports division by zero exactly when the divisor is zero.
 - Adding two numbers with the same exponent, from -900 to 900, gives their exact sum with the same places and leaves the flag alone, if the precision has room for it.
 - What `round` returns has exactly the places that were asked for.
-- Given a quotient and a remainder, the step that rounds picks the nearest whole number, and the even one in a tie. Finding those two, and making a result from its answer, are only tested.
+- Given a quotient and a remainder, the step that rounds for `add`, `subtract`, `multiply`, `round` and `context.parse` picks the nearest whole number, and the even one in a tie. That the remainder is small enough for this is checked on every call. Finding those two, and making a result from the step's answer, are only tested. So is all of `divide`'s rounding, which doesn't use that step.
 
 Tested:
 - Each operation's result, zeros, flag and errors match a slow longhand version that uses big integers (longhand.tests), on inputs that favor ties, carries and the edges of the range. The five arithmetic operations also match Python's decimal module on 300,000 cases, allowing for the choices above.
-- Printed numbers read back the same, and malformed text is refused.
-- The ten million weighings give the right totals, within ten seconds.
+- Printing, and reading text that has no exponent, match plain versions at every length and position of the point. Printed numbers read back the same, and malformed text is refused.
+- Both benchmarks give the figures that Python's decimal module gave, and bench/main.stet does so within ten seconds.
 
 The arithmetic's own integer overflows and table lookups are checked at run time wherever they aren't proved safe.
