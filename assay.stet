@@ -8,7 +8,6 @@ pub module
 part context, text
 
 import decimal
-import hint
 import ./digits { Length, count_digits, power_as_fraction, power_of_ten, wide_power_of_ten }
 import ./products
 import ./quotients

@@ -61,8 +61,6 @@ pub inline fn Context.subtract(edit self, a: Number, b: Number) -> Number fails 
 
 // Adds any two numbers, even if their sum has to be rounded or is near the edge of the range.
 fn Context.add_wide(edit self, a: Number, b: Number) -> Number fails Problem {
-  hint.no_inline()
-
   (coarse, fine) = if a.exponent > b.exponent { (a, b) } else { (b, a) }
   gap = coarse.exponent - fine.exponent
   if gap > max_precision { return @add_far_apart(coarse, fine) }
@@ -107,8 +105,6 @@ pub inline fn Context.divide(edit self, a: Number, b: Number) -> Number fails Pr
 }
 
 fn divide_signed(a: Number, b: Number, precision: Precision) -> Rounded {
-  hint.no_inline()
-
   if a.coefficient == 0 {
     return Rounded { coefficient: 0, exponent: written_to(a, b), is_inexact: false }
   }
@@ -150,8 +146,6 @@ pub inline fn Context.round(edit self, number: Number, places: Int) -> Number fa
 
 // Also handles adding zeros, the edges of the range and the failures.
 fn Context.round_any(edit self, number: Number, places: Int) -> Number fails Problem {
-  hint.no_inline()
-
   if places < -max_exponent { fail :overflow }
   if -places <= number.exponent { return number.padded_to(-places, @precision) }
 
@@ -195,8 +189,6 @@ inline fn is_clear_of_edges(exponent: Int) -> Bool {
 
 // A zero is neither too large nor too small, so it takes the nearest exponent that's in range.
 fn near_edge(coefficient: Int, exponent: Int) -> Number fails Problem {
-  hint.no_inline()
-
   if coefficient == 0 {
     return Number.new(0, exponent.clamp(min_exponent, max_exponent))
   }

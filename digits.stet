@@ -1,7 +1,5 @@
 // Powers of ten, and counting the digits of a whole number.
 
-import arrays
-
 pub type Power = Int where 1 <= it <= 1_000_000_000_000_000_000
 
 // All the powers of ten that fit in an Int.
@@ -25,9 +23,16 @@ fn make_wide_powers() -> [i128; 39] {
 // The powers from 10^-18 to 10^18.
 data Fractions { numerators: [Int; 37], denominators: [Int; 37] }
 
-const fractions = Fractions {
-  numerators: arrays.filled_by(i => powers[max(i - 18, 0)]),
-  denominators: arrays.filled_by(i => powers[max(18 - i, 0)]),
+const fractions: Fractions = make_fractions()
+
+fn make_fractions() -> Fractions {
+  var made = Fractions { numerators: [1; 37], denominators: [1; 37] }
+  for n, power in powers {
+    made.numerators[18 + n] = power
+    made.denominators[18 - n] = power
+  }
+
+  made
 }
 
 pub inline fn power_of_ten(n: Int) -> Power {
@@ -61,13 +66,17 @@ data Lengths { shorter: [Length; 65], longer: [Length; 65], least: [Power; 65] }
 const lengths: Lengths = make_lengths()
 
 fn make_lengths() -> Lengths {
-  // No magnitude has fewer than four such bits, so the first four entries are never read.
-  shorter: [Length; 65] = arrays.filled_by(zeros => "{(u64(1) << 63) >> zeros.clamp(4, 63)}".size)
-  Lengths {
-    shorter,
-    longer: arrays.map(shorter, count => Length(min(count + 1, 18))),
-    least: arrays.map(shorter, count => powers[count]),
+  var made = Lengths { shorter: [1; 65], longer: [1; 65], least: [1; 65] }
+
+  // No magnitude has fewer than four such bits. Zero has 64, and keeps the default.
+  for zeros in 4..64 {
+    count = "{1 << (63 - zeros)}".size
+    made.shorter[zeros] = count
+    made.longer[zeros] = min(count + 1, 18)
+    made.least[zeros] = powers[count]
   }
+
+  made
 }
 
 // Zero counts as one digit.

@@ -1,7 +1,6 @@
 // Multiplies and rounds without dividing. In a chain of operations, each waits for the one before,
 // so this does as much as it can with the second factor alone, which is often a constant.
 
-import hint
 import ./assay { Coefficient, Precision }
 import ./digits { Magnitude, count_digits, power_of_ten }
 import ./rounding { Rounded, half_to_even }
@@ -22,8 +21,6 @@ pub inline fn multiply(
 }
 
 fn multiply_any(a: Coefficient, b: Coefficient, exponent: Int, precision: Precision) -> Rounded {
-  hint.no_inline()
-
   if b != 0 and multiply_quickly(a.abs(), b.abs(), exponent, precision) is some(product) {
     return product.negated_if((a ^ b) < 0)
   }

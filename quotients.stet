@@ -1,9 +1,7 @@
 // Divides and rounds with one hardware division.
 
-import arrays
-import hint
 import ./assay { Coefficient, Precision }
-import ./digits { Magnitude, Power, power_of_ten }
+import ./digits { Magnitude, Power, power_as_fraction, power_of_ten }
 import ./rounding { Rounded }
 
 // Rounds a / b * 10^exponent to `precision` digits. If that's exact, it then removes the trailing
@@ -43,15 +41,11 @@ pub inline fn divide(
 
 // Brings a tie back to the even digit, and deals with a carry.
 fn settle(rounded_up: u64, is_tie: Bool, exponent: Int, precision: Precision) -> Rounded {
-  hint.no_inline()
-
   nearest = Int(if is_tie { rounded_up - rounded_up % 2 } else { rounded_up })
   rounding.after_carry(nearest, exponent, true, precision)
 }
 
 fn without_zeros_below(magnitude: u64, exponent: Int, place: Int) -> Rounded {
-  hint.no_inline()
-
   var trimmed = Trimmed { magnitude, room: place - exponent }
 
   // There are at most 17, and these steps add up to any such count.
@@ -91,11 +85,14 @@ data Balances { exponents: [i8; 127], dividend_scales: [Power; 127], divisor_sca
 const balances: Balances = make_balances()
 
 fn make_balances() -> Balances {
-  // 1233 / 4096 is nearly log10(2). No two magnitudes need more than 18.
-  exponents: [i8; 127] = arrays.filled_by(i => i8((((i - 63) * 1233 + 2048) >> 12).clamp(-18, 18)))
-  Balances {
-    exponents,
-    dividend_scales: arrays.map(exponents, n => power_of_ten(max(-Int(n), 0))),
-    divisor_scales: arrays.map(exponents, n => power_of_ten(max(Int(n), 0))),
+  var made = Balances { exponents: [0; 127], dividend_scales: [1; 127], divisor_scales: [1; 127] }
+
+  // A magnitude has 1 to 60 bits, and 1233 / 4096 is nearly log10(2).
+  for gap in -59..=59 {
+    exponent = (gap * 1233 + 2048) >> 12
+    made.exponents[gap + 63] = i8(exponent)
+    (made.divisor_scales[gap + 63], made.dividend_scales[gap + 63]) = power_as_fraction(exponent)
   }
+
+  made
 }

@@ -1,7 +1,5 @@
 // Rounds exact results, half to even. It knows nothing of the exponent's range or of the flag.
 
-import arrays
-import hint
 import ./assay { Coefficient, Precision }
 import ./digits { Length, Magnitude, count_wide_digits, power_of_ten }
 
@@ -19,8 +17,6 @@ pub inline fn to_precision(exact: i128, exponent: Int, precision: Precision) -> 
 }
 
 fn shorten(exact: i128, exponent: Int, precision: Precision) -> Rounded {
-  hint.no_inline()
-
   var magnitude = exact.abs()
   dropped = count_wide_digits(magnitude) - precision
   if dropped > 18 {
@@ -71,7 +67,13 @@ pub inline fn drop_digits(magnitude: Magnitude, count: Length) -> (Int, Bool) {
 }
 
 // The reciprocals of the powers of ten, in 2^64ths, rounded down.
-const reciprocals: [u64; 19] = arrays.filled_by(n => u64.max_value() / u64(power_of_ten(n)))
+const reciprocals: [u64; 19] = make_reciprocals()
+
+fn make_reciprocals() -> [u64; 19] {
+  var table = [u64.max_value(); 19]
+  for n in 1..19 { table[n] /= u64(power_of_ten(n)) }
+  table
+}
 
 type Half = Int where 0 < it <= 500_000_000_000_000_000
 

@@ -13,8 +13,6 @@ pub inline fn Number.parse(text: Str) -> Number fails Problem {
 }
 
 fn parse_any_form(text: Str) -> Number fails Problem {
-  hint.no_inline()
-
   (digits, exponent) = scan(text)
   Number.new(Int.of(digits) else fail :too_many_digits, exponent)
 }
@@ -57,7 +55,7 @@ fn scan_long(text: Str) -> (i128, Int) fails Problem {
 Number is Shown {
   // Prints the number so that `parse` reads back the same digits and trailing zeros. One that's
   // rounded to tens or coarser gets an exponent, as in 1.2e3, since 1200 would have four digits.
-  inline fn text(self) -> Text {
+  fn text(self) -> Text {
     short = short_printing.print(@coefficient, @exponent) else return @text_in_any_form()
     var printed: Text = short.characters.as_str()
     printed.truncate(short.size)
@@ -66,8 +64,6 @@ Number is Shown {
 }
 
 fn Number.text_in_any_form(self) -> Text {
-  hint.no_inline()
-
   var printed = ""
   @print_any_form_to(edit printed)
   printed
@@ -80,8 +76,6 @@ pub inline fn Number.print_to(self, edit out: Text) {
 }
 
 fn Number.print_any_form_to(self, edit out: Text) {
-  hint.no_inline()
-
   if @coefficient < 0 { out.push('-') }
   magnitude = @coefficient.abs()
   if short_printing.print(magnitude, @exponent) is some(short) { return short.add_to(edit out) }
