@@ -66,6 +66,13 @@ pub fn Number.new(coefficient: Int, exponent: Int) -> Number fails Problem {
 // Trailing zeros make no difference.
 pub inline fn Number.compare(self, other: Number) -> Int {
   claim never allocates
+  claim never panics
+
+  // Written out to the finer one's last place, the two are whole numbers in that order.
+  spec place = min(@exponent, other.exponent)
+  spec own = @coefficient * pow10(@exponent - place)
+  spec others = other.coefficient * pow10(other.exponent - place)
+  claim result == if own < others { -1 } else if own > others { 1 } else { 0 }
 
   if aligned(self, other) is some((left, right)) { return Int(left > right) - Int(left < right) }
 

@@ -37,6 +37,7 @@ fn make_fractions() -> Fractions {
 
 pub inline fn power_of_ten(n: Int) -> Power {
   require 0 <= n <= 18
+  claim result == pow10(n)
 
   powers[n]
 }
@@ -44,12 +45,14 @@ pub inline fn power_of_ten(n: Int) -> Power {
 // Returns 10^n as a numerator and a denominator, one of which is 1.
 pub inline fn power_as_fraction(n: Int) -> (Int, Int) {
   require -18 <= n <= 18
+  claim result.0 == pow10(n) and result.1 == pow10(-n)
 
   (fractions.numerators[n + 18], fractions.denominators[n + 18])
 }
 
 pub fn wide_power_of_ten(n: Int) -> i128 {
   require 0 <= n <= 38
+  claim result == pow10(n)
 
   wide_powers[n]
 }
@@ -80,7 +83,13 @@ fn make_lengths() -> Lengths {
 }
 
 // Zero counts as one digit.
+pub spec fn has_digits(magnitude: Int, count: Int) -> Bool {
+  count >= 1 and magnitude < pow10(count) and (count == 1 or magnitude >= pow10(count - 1))
+}
+
 pub inline fn count_digits(magnitude: Magnitude) -> Length {
+  claim has_digits(magnitude, result)
+
   zeros = magnitude.leading_zeros()
   shorter = lengths.shorter[zeros]
   longer = lengths.longer[zeros]
@@ -89,9 +98,31 @@ pub inline fn count_digits(magnitude: Magnitude) -> Length {
 
 pub fn count_wide_digits(magnitude: i128) -> Int {
   require magnitude >= 0
+  claim has_digits(magnitude, result)
 
   high = Int(magnitude >> 64)
   width = if high == 0 { (u64.wrap(magnitude) | 1).bit_width() } else { 64 + high.bit_width() }
   estimate = (width * 1233) >> 12
-  estimate + Int((magnitude | 1) >= wide_power_of_ten(estimate))
+  prove 1 <= width <= 127
+  proof width_bounds(high)
+  prove high == magnitude / (1 << 64)
+  prove if high != 0 { 1 << (width - 1) <= magnitude < 1 << width } by { cases width }
+  prove if high == 0 { 1 << (width - 1) <= max(magnitude, 1) < 1 << width } by { cases width }
+  proof digits_of_width(width)
+  estimate + Int(max(magnitude, 1) >= wide_power_of_ten(estimate))
+}
+
+// A number with that many bits has the estimated count of digits, or one more.
+proof fn digits_of_width(width: Int) {
+  require 1 <= width <= 127
+
+  spec estimate = (width * 1233) >> 12
+  claim pow10(estimate - 1) <= 1 << (width - 1) and 1 << width <= pow10(estimate + 1) by {
+    cases width
+  }
+}
+
+proof fn width_bounds(n: Int) {
+  require 0 <= n < 1 << 63
+  claim n == 0 or 1 << (n.bit_width() - 1) <= n < 1 << n.bit_width()
 }
