@@ -9,6 +9,7 @@ part context, text
 
 import decimal
 import ./digits { Length, count_digits, power_as_fraction, power_of_ten, wide_power_of_ten }
+import ./paper { Exact }
 import ./products
 import ./quotients
 import ./rounding { Rounded }

@@ -1,0 +1,117 @@
+// Lemmas about comparing an exact value with a figure.
+
+part of paper
+
+// Both sides of a comparison can be written out to any place that they reach.
+pub proof fn against_at(x: Exact, digits: Int, place: Int, base: Int) {
+  require base <= place, base <= x.exponent
+  claim x.against(digits, place) == order(
+    size(x.numerator) * pow10(x.exponent - base),
+    digits * x.denominator * pow10(place - base),
+  )
+
+  finer = min(place, x.exponent)
+  left = size(x.numerator) * pow10(x.exponent - place)
+  right = digits * x.denominator * pow10(place - x.exponent)
+  unfold x.against(digits, place)
+  pow10_of_sum(x.exponent - finer, finer - base)
+  pow10_of_sum(place - finer, finer - base)
+  prove pow10(x.exponent - finer) == pow10(x.exponent - place)
+  prove pow10(place - finer) == pow10(place - x.exponent)
+  prove size(x.numerator) * pow10(x.exponent - base) == left * pow10(finer - base)
+  prove digits * x.denominator * pow10(place - base) == right * pow10(finer - base)
+  scaling_keeps_order(left, right, pow10(finer - base))
+}
+
+// Adding zeros to a figure doesn't change how it compares.
+pub proof fn against_padded(x: Exact, digits: Int, place: Int, zeros: Int) {
+  require zeros >= 0
+  claim x.against(digits * pow10(zeros), place - zeros) == x.against(digits, place)
+
+  base = min(place - zeros, x.exponent)
+  against_at(x, digits, place, base)
+  against_at(x, digits * pow10(zeros), place - zeros, base)
+  pow10_of_sum(zeros, place - zeros - base)
+  prove digits * pow10(zeros) * x.denominator * pow10(place - zeros - base)
+    == digits * x.denominator * pow10(place - base)
+}
+
+// A value that's at most one figure is below any larger one.
+pub proof fn against_larger(x: Exact, low: Int, low_place: Int, high: Int, high_place: Int) {
+  require x.denominator > 0
+  require low * pow10(low_place - high_place) <= high * pow10(high_place - low_place)
+  claim x.against(low, low_place) >= x.against(high, high_place)
+  claim if low * pow10(low_place - high_place) < high * pow10(high_place - low_place) {
+    x.against(low, low_place) > 0 or x.against(high, high_place) < 0
+  }
+
+  place = min(low_place, high_place)
+  small = low * pow10(low_place - place)
+  large = high * pow10(high_place - place)
+  prove pow10(low_place - place) == pow10(low_place - high_place)
+  prove pow10(high_place - place) == pow10(high_place - low_place)
+  against_padded(x, low, low_place, low_place - place)
+  against_padded(x, high, high_place, high_place - place)
+  unfold x.against(small, place)
+  unfold x.against(large, place)
+  scaling_keeps_order(small, large, x.denominator)
+  scaling_keeps_order(small * x.denominator, large * x.denominator, pow10(place - x.exponent))
+}
+
+// The same digits stand for more at a coarser place.
+proof fn against_coarser(x: Exact, digits: Int, fine: Int, coarse: Int) {
+  require x.denominator > 0, digits > 0, fine <= coarse
+  claim x.against(digits, fine) >= x.against(digits, coarse)
+
+  against_larger(x, digits, fine, digits, coarse)
+}
+
+pub proof fn against_zero(x: Exact, place: Int) {
+  claim x.against(0, place) == Int(x.numerator != 0)
+
+  unfold x.against(0, place)
+}
+
+pub proof fn zero_against(x: Exact, digits: Int, place: Int) {
+  require x.numerator == 0, x.denominator > 0
+  claim x.against(digits, place) == order(0, digits)
+
+  unfold x.against(digits, place)
+  scaling_keeps_order(0, digits, x.denominator)
+  scaling_keeps_order(0, digits * x.denominator, pow10(place - x.exponent))
+}
+
+// The value's size is top / bottom * 10^place.
+pub spec fn Exact.has_size(self, top: Int, bottom: Int, place: Int) -> Bool {
+  @denominator > 0
+    and bottom > 0
+    and size(@numerator) * bottom * pow10(@exponent - place)
+      == top * @denominator * pow10(place - @exponent)
+}
+
+// Comparing a value with a figure comes down to comparing that fraction with its digits.
+pub proof fn against_fraction(
+  x: Exact,
+  top: Int,
+  bottom: Int,
+  place: Int,
+  digits: Int,
+  zeros: Int,
+) {
+  require x.has_size(top, bottom, place), zeros >= 0
+  claim x.against(digits, place - zeros) == order(top * pow10(zeros), digits * bottom)
+
+  base = min(place, x.exponent) - zeros
+  own = size(x.numerator) * pow10(x.exponent - place)
+  unit = x.denominator * pow10(place - x.exponent)
+  against_at(x, digits, place - zeros, base)
+  pow10_of_sum(max(x.exponent - place, 0), zeros)
+  prove pow10(x.exponent - base) == pow10(x.exponent - place) * pow10(zeros)
+  prove pow10(place - zeros - base) == pow10(place - x.exponent)
+  prove x.against(digits, place - zeros) == order(own * pow10(zeros), digits * unit)
+  prove unit > 0
+  prove own * bottom == top * unit
+  multiply_both_sides(own * bottom, top * unit, pow10(zeros))
+  scaling_keeps_order(own * pow10(zeros), digits * unit, bottom)
+  scaling_keeps_order(top * pow10(zeros), digits * bottom, unit)
+}

@@ -1,0 +1,66 @@
+// Lemmas that turn a nearest whole number into an answer.
+
+part of paper
+
+// The whole number that's nearest to top / unit is `digits`, which is even if there's a tie.
+pub spec fn is_nearest(digits: Int, top: Int, unit: Int) -> Bool {
+  error = size(top - digits * unit)
+  2 * error < unit or (2 * error == unit and digits % 2 == 0)
+}
+
+pub proof fn nearest_rounds(x: Exact, top: Int, bottom: Int, place: Int, digits: Int) {
+  require x.has_size(top, bottom, place), x.has_sign_of(digits)
+  require is_nearest(size(digits), top, bottom)
+  claim x.rounds_to(digits, place)
+  claim x.equals(digits, place) == (top == size(digits) * bottom)
+
+  against_fraction(x, top, bottom, place, size(digits), 0)
+  against_fraction(x, top, bottom, place, 10 * size(digits) - 5, 1)
+  against_fraction(x, top, bottom, place, 10 * size(digits) + 5, 1)
+}
+
+// This is how every operation rounds: it scales the value to fill the precision, takes the nearest
+// whole number, and drops a zero if that carries.
+pub proof fn nearest_is_answer(
+  x: Exact,
+  top: Int,
+  bottom: Int,
+  place: Int,
+  nearest: Int,
+  precision: Int,
+) {
+  require precision >= 1, x.has_size(top, bottom, place), is_nearest(nearest, top, bottom)
+  require pow10(precision - 1) * bottom <= top < pow10(precision) * bottom
+  require top != nearest * bottom or place >= x.written_to
+
+  spec has_carried = nearest == pow10(precision)
+  spec kept = if has_carried { pow10(precision - 1) } else { nearest }
+  spec digits = if x.numerator < 0 { -kept } else { kept }
+  claim pow10(precision - 1) <= nearest <= pow10(precision)
+  claim x.has_answer(digits, place + Int(has_carried), precision)
+  claim x.equals(digits, place + Int(has_carried)) == (top == nearest * bottom)
+
+  least = pow10(precision - 1)
+  scaling_keeps_order(nearest, least, bottom)
+  scaling_keeps_order(nearest, pow10(precision), bottom)
+  prove pow10(precision) == 10 * least
+  if has_carried {
+    against_fraction(x, top, bottom, place, 10 * least, 0)
+    against_padded(x, least, place + 1, 1)
+    against_fraction(x, top, bottom, place, 10 * least - 5, 0)
+    against_fraction(x, top, bottom, place, 10 * least + 5, 0)
+    against_fraction(x, top, bottom, place, 100 * least - 5, 1)
+  } else {
+    nearest_rounds(x, top, bottom, place, digits)
+    against_fraction(x, top, bottom, place, 100 * least - 5, 2)
+  }
+}
+
+// A figure that fits the precision is its own answer.
+pub proof fn fitting_is_answer(digits: Int, place: Int, precision: Int) {
+  require size(digits) < pow10(precision)
+  claim figure(digits, place).equals(digits, place)
+  claim figure(digits, place).has_answer(digits, place, precision)
+
+  unfold figure(digits, place).against(size(digits), place)
+}
