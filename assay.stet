@@ -5,14 +5,14 @@
 
 pub module
 
-part context, text
+part context, text, proofs/context
 
 import decimal
 import ./digits { Length, count_digits, power_as_fraction, power_of_ten, wide_power_of_ten }
-import ./paper { Exact }
+import ./paper { Exact, figure, size }
 import ./products
 import ./quotients
-import ./rounding { Rounded }
+import ./rounding { Rounded, has_headroom }
 import ./short_printing
 import ./short_reading { read_by_bytes, read_by_words }
 
@@ -31,6 +31,7 @@ pub type Exponent = Int where min_exponent - max_precision < it <= max_exponent
 
 // The value coefficient * 10^exponent. 2.50 is 250 and -2, while 2.5 is 25 and -1.
 pub type Number { pub readonly coefficient: Coefficient, pub readonly exponent: Exponent }
+  claim paper.is_in_range(@coefficient, @exponent)
 
 // `==` tells 2.50 from 2.5, as a reader would. `compare` goes by value alone.
 Number is Equal
@@ -53,7 +54,19 @@ Problem is Shown {
 
 // Returns coefficient * 10^exponent, with exactly those digits.
 pub fn Number.new(coefficient: Int, exponent: Int) -> Number fails Problem {
+  spec fits = size(coefficient) < pow10(18)
+  claim never panics
+  claim if succeeds {
+    result.coefficient == coefficient and result.exponent == exponent
+  }
+
+  claim succeeds == (fits and paper.is_in_range(coefficient, exponent))
+  claim (fails :too_many_digits) == not fits
+  claim (fails :overflow) == (fits and paper.is_too_large(coefficient, exponent))
+  claim (fails :underflow) == (fits and paper.is_too_small(coefficient, exponent))
+
   digits = Coefficient.of(coefficient) else fail :too_many_digits
+  proof paper.range_by_length(digits, exponent, count_digits(digits.abs()))
   if is_clear_of_edges(exponent) { return Number { coefficient: digits, exponent } }
   if exponent > max_exponent { fail :overflow }
 

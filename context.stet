@@ -18,6 +18,32 @@ pub type Context { pub precision: Precision, pub readonly is_inexact: Bool }
     if fails { @is_inexact == old @is_inexact }
   }
 
+// The number is the true value rounded once, and the flag has gone up exactly if that changed it.
+// A zero is neither too large nor too small, so it takes the nearest exponent that's in range.
+spec fn Context.has_answered(self, exact: Exact, number: Number, before: Context) -> Bool {
+  @precision == before.precision
+    and if exact.numerator == 0 {
+      number.coefficient == 0
+        and number.exponent == max(-999, min(exact.written_to, 999))
+        and @is_inexact == before.is_inexact
+    } else {
+      exact.has_answer(number.coefficient, number.exponent, @precision)
+        and @is_inexact
+          == (before.is_inexact or not exact.equals(number.coefficient, number.exponent))
+        and not exact.overflows(@precision)
+        and not exact.underflows(@precision)
+    }
+}
+
+// The rounded value is out of range, on the side that the problem names, and nothing has changed.
+spec fn Context.has_refused(self, exact: Exact, problem: Problem, before: Context) -> Bool {
+  self == before and match problem {
+    :overflow => exact.overflows(@precision)
+    :underflow => exact.underflows(@precision)
+    else => false
+  }
+}
+
 pub fn Context.new(precision: Precision) -> Context { Context { precision, is_inexact: false } }
 
 pub fn Context.clear_inexact(edit self) { @is_inexact = false }
@@ -26,13 +52,17 @@ pub fn Context.clear_inexact(edit self) { @is_inexact = false }
 pub inline fn Context.add(edit self, a: Number, b: Number) -> Number fails Problem {
   claim never allocates
   claim terminates
-  tested claim if succeeds { result.fits(@precision) }
+  claim never panics
+  claim if succeeds { result.fits(@precision) }
+  spec exact = paper.sum(a.coefficient, a.exponent, b.coefficient, b.exponent)
+  claim if succeeds { @has_answered(exact, result, old self) }
+  claim if fails problem { @has_refused(exact, problem, old self) }
 
   // A total of readings from one balance is exact for as long as the precision has room for it.
   spec sum = a.coefficient + b.coefficient
   claim if a.exponent == b.exponent
       and -900 <= a.exponent <= 900
-      and max(sum, -sum) < 10.pow(@precision) {
+      and max(sum, -sum) < pow10(@precision) {
     succeeds
       and result.coefficient == sum
       and result.exponent == a.exponent
@@ -45,6 +75,9 @@ pub inline fn Context.add(edit self, a: Number, b: Number) -> Number fails Probl
       and left.checked_add(right) is some(coefficient)
       and -limit < coefficient < limit
       and is_clear_of_edges(exponent) {
+    proof paper.fitting_is_answer(coefficient, exponent, @precision)
+    proof paper.answer_range(figure(coefficient, exponent), coefficient, exponent, @precision)
+    proof clear_of_edges(coefficient, exponent)
     return Number { coefficient, exponent }
   }
 
@@ -54,13 +87,21 @@ pub inline fn Context.add(edit self, a: Number, b: Number) -> Number fails Probl
 pub inline fn Context.subtract(edit self, a: Number, b: Number) -> Number fails Problem {
   claim never allocates
   claim terminates
-  tested claim if succeeds { result.fits(@precision) }
+  claim never panics
+  claim if succeeds { result.fits(@precision) }
+  spec exact = paper.sum(a.coefficient, a.exponent, -b.coefficient, b.exponent)
+  claim if succeeds { @has_answered(exact, result, old self) }
+  claim if fails problem { @has_refused(exact, problem, old self) }
 
   @add(a, Number { coefficient: -b.coefficient, exponent: b.exponent })
 }
 
 // Adds any two numbers, even if their sum has to be rounded or is near the edge of the range.
 fn Context.add_wide(edit self, a: Number, b: Number) -> Number fails Problem {
+  spec exact = paper.sum(a.coefficient, a.exponent, b.coefficient, b.exponent)
+  claim if succeeds { @has_answered(exact, result, old self) }
+  claim if fails problem { @has_refused(exact, problem, old self) }
+
   (coarse, fine) = if a.exponent > b.exponent { (a, b) } else { (b, a) }
   gap = coarse.exponent - fine.exponent
   if gap > max_precision { return @add_far_apart(coarse, fine) }
@@ -69,6 +110,11 @@ fn Context.add_wide(edit self, a: Number, b: Number) -> Number fails Problem {
 
 // Adds two numbers whose exact sum may be too long for an i128.
 fn Context.add_far_apart(edit self, coarse: Number, fine: Number) -> Number fails Problem {
+  proved require coarse.exponent - fine.exponent > max_precision
+  spec exact = paper.sum(coarse.coefficient, coarse.exponent, fine.coefficient, fine.exponent)
+  claim if succeeds { @has_answered(exact, result, old self) }
+  claim if fails problem { @has_refused(exact, problem, old self) }
+
   if coarse.coefficient == 0 { return @round_once(fine.coefficient, fine.exponent) }
 
   // The coarse number is written out to at most 37 digits. If that doesn't reach the fine one's
@@ -77,6 +123,9 @@ fn Context.add_far_apart(edit self, coarse: Number, fine: Number) -> Number fail
   gap = coarse.exponent - fine.exponent
   shift = min(gap, 37 - count_digits(coarse.coefficient.abs()))
   tail = if shift == gap { fine.coefficient } else { fine.coefficient.sign() }
+  proof far_sum_rounds_alike(
+    coarse.coefficient, fine.coefficient, gap, shift, tail, coarse.exponent, @precision,
+  )
   @round_once(wide_power_of_ten(shift) * coarse.coefficient + tail, coarse.exponent - shift)
 }
 
@@ -137,6 +186,7 @@ pub inline fn Context.round(edit self, number: Number, places: Int) -> Number fa
     if nearest < power_of_ten(@precision) {
       @is_inexact = @is_inexact | is_inexact
       coefficient = if number.coefficient < 0 { -nearest } else { nearest }
+      proof clear_of_edges(coefficient, -places)
       return Number { coefficient, exponent: -places }
     }
   }
@@ -157,22 +207,39 @@ fn Context.round_any(edit self, number: Number, places: Int) -> Number fails Pro
 }
 
 fn Number.padded_to(self, place: Int, precision: Precision) -> Number fails Problem {
+  proved require place <= @exponent
+
   if @coefficient == 0 { return Number.new(0, place) }
 
   room = precision - count_digits(@coefficient.abs())
   if place < @exponent - room { fail :too_many_digits }
+  proof padding_keeps_range(@coefficient, @exponent, @exponent - place, precision - room)
   Number { coefficient: @coefficient * power_of_ten(@exponent - place), exponent: place }
 }
 
 inline fn Context.round_once(edit self, exact: i128, exponent: Int) -> Number fails Problem {
+  proved require size(exact) < pow10(37), has_headroom(exponent)
+  claim if succeeds { @has_answered(figure(exact, exponent), result, old self) }
+  claim if fails problem { @has_refused(figure(exact, exponent), problem, old self) }
+
   @accept(rounding.to_precision(exact, exponent, @precision))
 }
 
 // Checks a result's range, and then raises the flag if it's inexact.
 inline fn Context.accept(edit self, rounded: Rounded) -> Number fails Problem {
+  claim every exact: Exact {
+    if rounded.answers(exact, @precision) {
+      (if succeeds { @has_answered(exact, result, old self) })
+        and if fails problem { @has_refused(exact, problem, old self) }
+    }
+  } by {
+    paper.answer_range(exact, rounded.coefficient, rounded.exponent, @precision)
+  }
+
   Rounded { coefficient, exponent, is_inexact } = rounded
 
   number = if is_clear_of_edges(exponent) {
+    proof clear_of_edges(coefficient, exponent)
     Number { coefficient, exponent }
   } else {
     near_edge(coefficient, exponent)
@@ -196,4 +263,4 @@ fn near_edge(coefficient: Int, exponent: Int) -> Number fails Problem {
   Number.new(coefficient, exponent)
 }
 
-spec fn Number.fits(self, precision: Precision) -> Bool { @coefficient.abs() < 10.pow(precision) }
+spec fn Number.fits(self, precision: Precision) -> Bool { size(@coefficient) < pow10(precision) }

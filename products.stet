@@ -3,7 +3,7 @@
 
 import ./assay { Coefficient, Precision }
 import ./digits { Magnitude, count_digits, power_of_ten }
-import ./rounding { Rounded, half_to_even }
+import ./rounding { Rounded, half_to_even, has_headroom }
 
 // Rounds a * b * 10^exponent to at most `precision` digits.
 pub inline fn multiply(
@@ -12,6 +12,8 @@ pub inline fn multiply(
   exponent: Int,
   precision: Precision,
 ) -> Rounded {
+  proved require has_headroom(exponent)
+
   // Testing the signs is quicker than removing and restoring them, and masses are seldom negative.
   if a >= 0 and b > 0 and multiply_quickly(a, b, exponent, precision) is some(product) {
     return product
@@ -21,6 +23,8 @@ pub inline fn multiply(
 }
 
 fn multiply_any(a: Coefficient, b: Coefficient, exponent: Int, precision: Precision) -> Rounded {
+  proved require has_headroom(exponent)
+
   if b != 0 and multiply_quickly(a.abs(), b.abs(), exponent, precision) is some(product) {
     return product.negated_if((a ^ b) < 0)
   }

@@ -1,15 +1,32 @@
 // Rounds exact results, half to even. It knows nothing of the exponent's range or of the flag.
 
+part proofs/rounding
+
 import ./assay { Coefficient, Precision }
 import ./digits { Length, Magnitude, count_wide_digits, power_of_ten }
+import ./paper { Exact, figure, is_nearest, size }
 
 // The value coefficient * 10^exponent, and whether that differs from the exact result.
 pub data Rounded { coefficient: Coefficient, exponent: Int, is_inexact: Bool }
 
+pub spec fn Rounded.answers(self, exact: Exact, precision: Int) -> Bool {
+  exact.denominator > 0
+    and exact.has_answer(@coefficient, @exponent, precision)
+    and @is_inexact == not exact.equals(@coefficient, @exponent)
+}
+
+// Rounding moves an exponent by a few dozen at most, so one of these can't overflow.
+pub spec fn has_headroom(exponent: Int) -> Bool { size(exponent) <= 1 << 60 }
+
 // Rounds exact * 10^exponent to at most `precision` digits. `exact` has at most 37.
 pub inline fn to_precision(exact: i128, exponent: Int, precision: Precision) -> Rounded {
+  proved require size(exact) < pow10(37), has_headroom(exponent)
+  claim result.answers(figure(exact, exponent), precision)
+  claim never panics
+
   limit = power_of_ten(precision)
   if -limit < exact < limit {
+    proof paper.fitting_is_answer(exact, exponent, precision)
     return Rounded { coefficient: Int(exact), exponent, is_inexact: false }
   }
 
@@ -17,15 +34,45 @@ pub inline fn to_precision(exact: i128, exponent: Int, precision: Precision) -> 
 }
 
 fn shorten(exact: i128, exponent: Int, precision: Precision) -> Rounded {
+  proved require pow10(precision) <= size(exact) < pow10(37), has_headroom(exponent)
+  claim result.answers(figure(exact, exponent), precision)
+  claim never panics
+
   var magnitude = exact.abs()
   dropped = count_wide_digits(magnitude) - precision
+  proof shortening_fits(magnitude, dropped, precision)
   if dropped > 18 {
     magnitude = cut_to_odd(magnitude, power_of_ten(dropped - 18))
   }
 
+  spec cut = max(dropped - 18, 0)
+  spec kept = if exact < 0 { -magnitude } else { magnitude }
+  proof if dropped > 18 {
+    odd_cut_rounds_alike(exact, kept, cut, exponent + cut, 17 + precision, precision)
+  }
+
   unit = power_of_ten(min(dropped, 18))
+  prove pow10(precision - 1) * unit <= magnitude < pow10(precision) * unit by {
+    pow10_of_sum(precision - 1, min(dropped, 18))
+    pow10_of_sum(precision, min(dropped, 18))
+  }
+
+  prove magnitude < (1 << 60) * unit by { scaling_keeps_order(pow10(precision), 1 << 60, unit) }
   (quotient, remainder) = u64(magnitude >> 64).div_wide(u64.wrap(magnitude), u64(unit))
+  prove quotient * unit + remainder == magnitude
+  prove quotient < 1 << 60 by { scaling_keeps_order(quotient, 1 << 60, unit) }
   nearest = half_to_even(Int(quotient), Int(remainder), unit >> 1)
+  prove 2 * (unit >> 1) == unit
+  prove is_nearest(nearest, magnitude, unit)
+  prove (magnitude == nearest * unit) == (remainder == 0)
+  proof paper.nearest_is_answer(
+    figure(kept, exponent + cut),
+    magnitude,
+    unit,
+    exponent + dropped,
+    nearest,
+    precision,
+  )
   after_carry(nearest, exponent + dropped, remainder != 0, precision).negated_if(exact < 0)
 }
 
@@ -44,7 +91,14 @@ pub inline fn after_carry(
 // Drops digits that are too far down to matter, except in whether they were all zeros. If they
 // weren't, the result is odd, so the rounding that follows can't take it for exact or for a tie.
 fn cut_to_odd(magnitude: i128, unit: Int) -> i128 {
-  (magnitude / unit) | Int(magnitude % unit != 0)
+  proved require magnitude >= 0, unit > 0
+  claim result >= 0 and is_cut_to_odd(result, magnitude, unit)
+
+  odd_if(magnitude / unit, magnitude % unit != 0)
+}
+
+pub inline fn odd_if(magnitude: i128, is_cut: Bool) -> i128 {
+  magnitude + Int(is_cut and magnitude % 2 == 0)
 }
 
 // Rounds coefficient * 10^exponent to a multiple of 10^place, which is a coarser place.
@@ -84,6 +138,7 @@ pub inline fn half_to_even(quotient: Int, remainder: Int, half: Half) -> Int {
 
   // The result is within a half of the true value, and it's even if it's just that far.
   spec error = (result - quotient) * 2 * half - remainder
+  claim result == quotient or result == quotient + 1
   claim -half <= error <= half
   claim if error == half or error == -half { result % 2 == 0 }
 

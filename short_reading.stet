@@ -10,6 +10,8 @@ const ones: u64 = 0x0101_0101_0101_0101
 // Handles 4 to 12 bytes, with up to seven places. Readings vary in their length and their places,
 // so this takes no branch on either.
 pub inline fn read_by_words(text: [u8]) -> (Int, Int)? {
+  claim if result is some((digits, place)) { 0 <= digits < pow10(18) and -7 <= place <= 0 }
+
   size = text.size
   if size < min_size or size > max_size { return none }
 
@@ -87,8 +89,13 @@ fn make_tables() -> Tables {
 
 // Handles up to 18 digits, counting any leading zeros.
 pub fn read_by_bytes(text: [u8]) -> (Int, Int)? {
+  claim if result is some((digits, place)) { 0 <= digits < pow10(18) and -18 <= place <= 0 }
+
   var coefficient = 0, digit_count = 0, point: Int? = none
   for byte in text {
+    invariant 0 <= coefficient < pow10(digit_count) and 0 <= digit_count <= 18
+    invariant if point is some(before) { 0 <= before <= digit_count }
+
     if byte.is_digit() and digit_count < 18 {
       coefficient = coefficient * 10 + (byte - '0')
       digit_count += 1

@@ -9,6 +9,7 @@ const max_plain_places = 18
 // never rounds. Spaces and separators are malformed.
 pub inline fn Number.parse(text: Str) -> Number fails Problem {
   (coefficient, exponent) = read_by_words(text) else return parse_any_form(text)
+  proof clear_of_edges(coefficient, exponent)
   Number { coefficient, exponent }
 }
 
@@ -26,6 +27,8 @@ pub fn Context.parse(edit self, text: Str) -> Number fails Problem {
 // Returns the text's first 20 significant digits, with their sign, and the last one's exponent. If
 // any later digit isn't zero, the last is made odd, so that they round as the whole text would.
 fn scan(text: Str) -> (i128, Int) fails Problem {
+  claim if succeeds { size(result.0) < pow10(20) and has_headroom(result.1) }
+
   is_negative = text.starts_with("-")
   unsigned = text.bytes[Int(is_negative or text.starts_with("+"))..]
   (digits, exponent) =
@@ -35,15 +38,21 @@ fn scan(text: Str) -> (i128, Int) fails Problem {
 
 // Does the same for any text, including one that has an exponent.
 fn scan_long(text: Str) -> (i128, Int) fails Problem {
+  claim if succeeds { size(result.0) < pow10(20) and has_headroom(result.1) }
+
   written = decimal.split(text) else fail :malformed
 
   var magnitude = i128(0), exponent = written.scale()
-  for digits in [written.whole, written.fraction] {
-    for byte in digits.bytes {
+  for run, digits in [written.whole, written.fraction] {
+    invariant 0 <= magnitude < pow10(20) and 0 <= exponent - written.scale() <= run << 56
+
+    for at, byte in digits.bytes {
+      invariant 0 <= magnitude < pow10(20) and 0 <= exponent - written.scale() <= (run << 56) + at
+
       if magnitude < wide_power_of_ten(max_precision + 1) {
         magnitude = magnitude * 10 + (byte - '0')
       } else {
-        magnitude |= Int(byte != '0')
+        magnitude = rounding.odd_if(magnitude, byte != '0')
         exponent += 1
       }
     }

@@ -130,6 +130,20 @@ proof fn cut_reaches(
   }
 }
 
+// Neither value is zero, and whatever rounding `cut` gives is right for `whole` too.
+pub spec fn rounds_alike(cut: Exact, whole: Exact, precision: Int) -> Bool {
+  cut.numerator != 0
+    and whole.numerator != 0
+    and cut.overflows(precision) == whole.overflows(precision)
+    and cut.underflows(precision) == whole.underflows(precision)
+    and every digits: Int, place: Int {
+      if cut.has_answer(digits, place, precision) {
+        whole.has_answer(digits, place, precision)
+          and whole.equals(digits, place) == cut.equals(digits, place)
+      }
+    }
+}
+
 // So the short figure can be rounded in place of the long one.
 pub proof fn cut_rounds_alike(
   short: Int,
@@ -141,12 +155,11 @@ pub proof fn cut_rounds_alike(
 ) {
   require is_cut(short, long, count, grid), precision >= 1, size(short) >= pow10(precision + grid)
 
-  spec cut = figure(short, exponent)
-  spec whole = figure(long, exponent - count)
-  claim long != 0
-  claim cut.overflows(precision) == whole.overflows(precision)
-  claim cut.underflows(precision) == whole.underflows(precision)
-  claim every digits: Int, place: Int {
+  claim rounds_alike(figure(short, exponent), figure(long, exponent - count), precision)
+
+  cut = figure(short, exponent)
+  whole = figure(long, exponent - count)
+  prove every digits: Int, place: Int {
     if cut.has_answer(digits, place, precision) {
       whole.has_answer(digits, place, precision)
         and whole.equals(digits, place) == cut.equals(digits, place)

@@ -1,0 +1,81 @@
+// Lemmas for the proofs in context.stet.
+
+part of assay
+
+proof fn clear_of_edges(coefficient: Int, exponent: Int) {
+  require size(coefficient) < pow10(18), -999 <= exponent <= 981
+  claim paper.is_in_range(coefficient, exponent)
+
+  pow10_grows(18, 1000 - exponent)
+}
+
+// With the fine number cut down to its sign, the sum fits in 37 digits and rounds the same way.
+proof fn far_sum_rounds_alike(
+  coarse: Coefficient,
+  fine: Coefficient,
+  gap: Int,
+  shift: Int,
+  tail: Int,
+  exponent: Int,
+  precision: Precision,
+) {
+  spec count = count_digits(size(coarse))
+  spec short = pow10(shift) * coarse + tail
+
+  require coarse != 0, gap > 18, shift == min(gap, 37 - count)
+  require tail == if shift == gap { fine } else { paper.order(fine, 0) }
+
+  claim size(short) < pow10(37)
+  claim shift == gap
+    or paper.rounds_alike(
+      figure(short, exponent - shift),
+      figure(coarse * pow10(gap) + fine, exponent - gap),
+      precision,
+    )
+
+  head = size(coarse) * pow10(shift)
+  pow10_of_sum(count, shift)
+  pow10_grows(count + shift, 37)
+  pow10_grows(19, shift)
+  scaling_keeps_order(size(coarse), pow10(count), pow10(shift))
+  scaling_keeps_order(1, size(coarse), pow10(shift))
+  prove size(pow10(shift) * coarse) == head
+  if shift < gap {
+    unit = pow10(gap - shift)
+    long = coarse * pow10(gap) + fine
+    pow10_of_sum(count - 1, shift)
+    scaling_keeps_order(pow10(count - 1), size(coarse), pow10(shift))
+    prove head >= pow10(36)
+    pow10_of_sum(shift - 17, 17)
+    steps = size(coarse) * pow10(shift - 17)
+    prove head == steps * pow10(17)
+    pow10_of_sum(shift, gap - shift)
+    prove size(coarse * pow10(gap)) == head * unit
+    prove unit >= 10
+    scaling_keeps_order(pow10(36), head, unit)
+    pow10_grows(precision + 17, 35)
+    prove (short < 0) == (coarse < 0) and (long < 0) == (coarse < 0)
+    prove paper.is_cut(short, long, gap - shift, 17) by {
+      cases fine == 0, (fine < 0) == (coarse < 0)
+    }
+
+    paper.cut_rounds_alike(short, long, gap - shift, 17, exponent - shift, precision)
+  }
+}
+
+// Adding zeros makes a number that much longer, and leaves its first digit where it was.
+proof fn padding_keeps_range(coefficient: Int, exponent: Int, zeros: Int, count: Int) {
+  require coefficient != 0, zeros >= 0, digits.has_digits(size(coefficient), count)
+  require paper.is_in_range(coefficient, exponent)
+
+  spec padded = coefficient * pow10(zeros)
+  claim pow10(count + zeros - 1) <= size(padded) < pow10(count + zeros)
+  claim paper.is_in_range(padded, exponent - zeros)
+
+  pow10_of_sum(count - 1, zeros)
+  pow10_of_sum(count, zeros)
+  scaling_keeps_order(size(coefficient), pow10(count - 1), pow10(zeros))
+  scaling_keeps_order(size(coefficient), pow10(count), pow10(zeros))
+  paper.range_by_length(coefficient, exponent, count)
+  paper.range_by_length(padded, exponent - zeros, count + zeros)
+}
