@@ -133,7 +133,11 @@ fn Context.add_far_apart(edit self, coarse: Number, fine: Number) -> Number fail
 pub inline fn Context.multiply(edit self, a: Number, b: Number) -> Number fails Problem {
   claim never allocates
   claim terminates
-  tested claim if succeeds { result.fits(@precision) }
+  claim never panics
+  claim if succeeds { result.fits(@precision) }
+  spec exact = paper.product(a.coefficient, a.exponent, b.coefficient, b.exponent)
+  claim if succeeds { @has_answered(exact, result, old self) }
+  claim if fails problem { @has_refused(exact, problem, old self) }
 
   @accept(products.multiply(a.coefficient, b.coefficient, a.exponent + b.exponent, @precision))
 }

@@ -126,3 +126,14 @@ proof fn width_bounds(n: Int) {
   require 0 <= n < 1 << 63
   claim n == 0 or 1 << (n.bit_width() - 1) <= n < 1 << n.bit_width()
 }
+
+// Zeros on the end of a number bring it to any greater length.
+pub proof fn padding(magnitude: Int, count: Int, length: Int) {
+  require magnitude > 0, has_digits(magnitude, count), count <= length
+  claim pow10(length - 1) <= magnitude * pow10(length - count) < pow10(length)
+
+  pow10_of_sum(count - 1, length - count)
+  pow10_of_sum(count, length - count)
+  scaling_keeps_order(magnitude, pow10(count - 1), pow10(length - count))
+  scaling_keeps_order(magnitude, pow10(count), pow10(length - count))
+}

@@ -18,6 +18,11 @@ pub spec fn sum(a: Int, a_place: Int, b: Int, b_place: Int) -> Exact {
   figure(a * pow10(a_place - place) + b * pow10(b_place - place), place)
 }
 
+// A product has the places of both factors.
+pub spec fn product(a: Int, a_place: Int, b: Int, b_place: Int) -> Exact {
+  figure(a * b, a_place + b_place)
+}
+
 pub spec fn size(n: Int) -> Int {
   if n < 0 { -n } else { n }
 }

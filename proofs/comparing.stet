@@ -115,3 +115,15 @@ pub proof fn against_fraction(
   scaling_keeps_order(own * pow10(zeros), digits * unit, bottom)
   scaling_keeps_order(top * pow10(zeros), digits * bottom, unit)
 }
+
+proof fn against_same_size(x: Exact, y: Exact, digits: Int, place: Int) {
+  require x.denominator > 0, y.has_size(size(x.numerator), x.denominator, x.exponent)
+  claim x.against(digits, place) == y.against(digits, place)
+
+  zeros = max(place - x.exponent, 0)
+  finer = max(x.exponent - place, 0)
+  against_padded(x, digits, place, zeros)
+  against_padded(y, digits, place, zeros)
+  against_fraction(x, size(x.numerator), x.denominator, x.exponent, digits * pow10(zeros), finer)
+  against_fraction(y, size(x.numerator), x.denominator, x.exponent, digits * pow10(zeros), finer)
+}

@@ -72,10 +72,7 @@ proof fn padding_keeps_range(coefficient: Int, exponent: Int, zeros: Int, count:
   claim pow10(count + zeros - 1) <= size(padded) < pow10(count + zeros)
   claim paper.is_in_range(padded, exponent - zeros)
 
-  pow10_of_sum(count - 1, zeros)
-  pow10_of_sum(count, zeros)
-  scaling_keeps_order(size(coefficient), pow10(count - 1), pow10(zeros))
-  scaling_keeps_order(size(coefficient), pow10(count), pow10(zeros))
+  digits.padding(size(coefficient), count, count + zeros)
   paper.range_by_length(coefficient, exponent, count)
   paper.range_by_length(padded, exponent - zeros, count + zeros)
 }

@@ -20,7 +20,7 @@ pub proof fn nearest_rounds(x: Exact, top: Int, bottom: Int, place: Int, digits:
 }
 
 // This is how every operation rounds: it scales the value to fill the precision, takes the nearest
-// whole number, and drops a zero if that carries.
+// whole number, and drops a zero if that carries. The value may be a twentieth short of filling it.
 pub proof fn nearest_is_answer(
   x: Exact,
   top: Int,
@@ -30,7 +30,7 @@ pub proof fn nearest_is_answer(
   precision: Int,
 ) {
   require precision >= 1, x.has_size(top, bottom, place), is_nearest(nearest, top, bottom)
-  require pow10(precision - 1) * bottom <= top < pow10(precision) * bottom
+  require pow10(precision - 1) * bottom - bottom / 20 <= top < pow10(precision) * bottom
   require top != nearest * bottom or place >= x.written_to
 
   spec has_carried = nearest == pow10(precision)
@@ -53,6 +53,66 @@ pub proof fn nearest_is_answer(
   } else {
     nearest_rounds(x, top, bottom, place, digits)
     against_fraction(x, top, bottom, place, 100 * least - 5, 2)
+  }
+}
+
+// Values of the same size compare alike with every figure that `has_answer` looks at.
+proof fn same_size(x: Exact, y: Exact, digits: Int, place: Int, precision: Int) {
+  require x.denominator > 0, y.has_size(size(x.numerator), x.denominator, x.exponent)
+
+  spec least = pow10(precision - 1)
+  claim x.against(digits, place) == y.against(digits, place)
+  claim x.against(10 * digits - 5, place - 1) == y.against(10 * digits - 5, place - 1)
+  claim x.against(10 * digits + 5, place - 1) == y.against(10 * digits + 5, place - 1)
+  claim x.against(100 * least - 5, place - 2) == y.against(100 * least - 5, place - 2)
+
+  against_same_size(x, y, digits, place)
+  against_same_size(x, y, 10 * digits - 5, place - 1)
+  against_same_size(x, y, 10 * digits + 5, place - 1)
+  against_same_size(x, y, 100 * least - 5, place - 2)
+}
+
+// Changing a value's sign changes only its answer's sign.
+pub proof fn negated_answer(x: Exact, digits: Int, place: Int, precision: Int) {
+  require x.denominator > 0, precision >= 1, x.has_answer(digits, place, precision)
+
+  spec negated = Exact { ..x, numerator: -x.numerator }
+  claim negated.has_answer(-digits, place, precision)
+  claim negated.equals(-digits, place) == x.equals(digits, place)
+  claim (digits < 0) == (x.numerator < 0)
+
+  answer_range(x, digits, place, precision)
+  same_size(x, Exact { ..x, numerator: -x.numerator }, size(digits), place, precision)
+}
+
+// A figure that already fills the precision has the same answer with zeros added.
+pub proof fn padded_answer(
+  n: Int,
+  exponent: Int,
+  zeros: Int,
+  digits: Int,
+  place: Int,
+  precision: Int,
+) {
+  spec padded = figure(n * pow10(zeros), exponent - zeros)
+
+  require precision >= 1, n >= pow10(precision - 1), zeros >= 0
+  require padded.has_answer(digits, place, precision)
+
+  claim figure(n, exponent).has_answer(digits, place, precision)
+  claim figure(n, exponent).equals(digits, place) == padded.equals(digits, place)
+
+  scaling_keeps_order(1, n, pow10(zeros))
+  same_size(
+    figure(n * pow10(zeros), exponent - zeros),
+    figure(n, exponent),
+    size(digits),
+    place,
+    precision,
+  )
+  if place < exponent {
+    against_at(figure(n, exponent), size(digits), place, place)
+    scaling_keeps_order(10, pow10(exponent - place), n)
   }
 }
 
