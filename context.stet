@@ -147,8 +147,12 @@ pub inline fn Context.multiply(edit self, a: Number, b: Number) -> Number fails 
 pub inline fn Context.divide(edit self, a: Number, b: Number) -> Number fails Problem {
   claim never allocates
   claim terminates
-  tested claim if succeeds { result.fits(@precision) }
+  claim never panics
+  claim if succeeds { result.fits(@precision) }
   claim (fails :division_by_zero) == (b.coefficient == 0)
+  spec exact = paper.quotient(a.coefficient, a.exponent, b.coefficient, b.exponent)
+  claim if succeeds { @has_answered(exact, result, old self) }
+  claim if fails problem and b.coefficient != 0 { @has_refused(exact, problem, old self) }
 
   // Testing the signs is quicker than removing and restoring them, and masses are seldom negative.
   if a.coefficient > 0 and b.coefficient > 0 { return @accept(divide_magnitudes(a, b, @precision)) }
@@ -158,14 +162,26 @@ pub inline fn Context.divide(edit self, a: Number, b: Number) -> Number fails Pr
 }
 
 fn divide_signed(a: Number, b: Number, precision: Precision) -> Rounded {
+  proved require b.coefficient != 0
+  spec exact = paper.quotient(a.coefficient, a.exponent, b.coefficient, b.exponent)
+  claim result.answers(exact, precision)
+
   if a.coefficient == 0 {
+    proof paper.against_zero(exact, exact.written_to)
     return Rounded { coefficient: 0, exponent: written_to(a, b), is_inexact: false }
   }
 
-  divide_magnitudes(a, b, precision).negated_if((a.coefficient ^ b.coefficient) < 0)
+  unsigned = divide_magnitudes(a, b, precision)
+  spec sizes = paper.quotient(size(a.coefficient), a.exponent, size(b.coefficient), b.exponent)
+  proof paper.negated_answer(sizes, unsigned.coefficient, unsigned.exponent, precision)
+  unsigned.negated_if((a.coefficient ^ b.coefficient) < 0)
 }
 
 inline fn divide_magnitudes(a: Number, b: Number, precision: Precision) -> Rounded {
+  proved require a.coefficient != 0, b.coefficient != 0
+  spec sizes = paper.quotient(size(a.coefficient), a.exponent, size(b.coefficient), b.exponent)
+  claim result.answers(sizes, precision)
+
   exponent = a.exponent - b.exponent
   quotients.divide(a.coefficient.abs(), b.coefficient.abs(), exponent, precision, written_to(a, b))
 }

@@ -23,6 +23,17 @@ pub spec fn product(a: Int, a_place: Int, b: Int, b_place: Int) -> Exact {
   figure(a * b, a_place + b_place)
 }
 
+// Long division runs to the dividend's places less the divisor's, and on to the units unless the
+// dividend itself stops short of them.
+pub spec fn quotient(a: Int, a_place: Int, b: Int, b_place: Int) -> Exact {
+  Exact {
+    numerator: if b < 0 { -a } else { a },
+    denominator: size(b),
+    exponent: a_place - b_place,
+    written_to: min(a_place - b_place, max(a_place, 0)),
+  }
+}
+
 pub spec fn size(n: Int) -> Int {
   if n < 0 { -n } else { n }
 }
