@@ -197,8 +197,14 @@ inline fn written_to(a: Number, b: Number) -> Int {
 pub inline fn Context.round(edit self, number: Number, places: Int) -> Number fails Problem {
   claim never allocates
   claim terminates
-  tested claim if succeeds { result.fits(@precision) }
+  claim never panics
+  claim if succeeds { result.fits(@precision) }
   claim if succeeds { result.exponent == -places }
+  spec exact = figure(number.coefficient, number.exponent)
+  claim if succeeds { @has_rounded(exact, places, result, old self) }
+  claim if fails problem {
+    problem == rounding_problem(exact, places, @precision) and self == old self
+  }
 
   if -(max_exponent - max_precision) <= places <= -min_exponent
       and Length.of(-places - number.exponent) is some(dropped) {
@@ -206,6 +212,14 @@ pub inline fn Context.round(edit self, number: Number, places: Int) -> Number fa
     if nearest < power_of_ten(@precision) {
       @is_inexact = @is_inexact | is_inexact
       coefficient = if number.coefficient < 0 { -nearest } else { nearest }
+      proof paper.nearest_rounds(
+        exact,
+        size(number.coefficient),
+        pow10(dropped),
+        -places,
+        coefficient,
+      )
+      proof rounding_problems(number, coefficient, places, @precision)
       proof clear_of_edges(coefficient, -places)
       return Number { coefficient, exponent: -places }
     }
@@ -214,12 +228,52 @@ pub inline fn Context.round(edit self, number: Number, places: Int) -> Number fa
   @round_any(number, places)
 }
 
+// The number is the nearest with that many places, and the flag has gone up exactly if it differs.
+spec fn Context.has_rounded(
+  self,
+  exact: Exact,
+  places: Int,
+  number: Number,
+  before: Context,
+) -> Bool {
+  number.exponent == -places
+    and exact.rounds_to(number.coefficient, -places)
+    and @is_inexact == (before.is_inexact or not exact.equals(number.coefficient, -places))
+    and @precision == before.precision
+    and rounding_problem(exact, places, @precision) is none
+}
+
+spec fn rounding_problem(exact: Exact, places: Int, precision: Int) -> Problem? {
+  if places < -999 { return :overflow }
+  if exact.reaches(precision - places, precision) { return :too_many_digits }
+
+  // That many places leave room for 1000 + places digits below 10^1000.
+  if exact.reaches(1000, 1000 + places) { return :overflow }
+  if exact.numerator == 0 and places > 999 { return :underflow }
+  none
+}
+
 // Also handles adding zeros, the edges of the range and the failures.
 fn Context.round_any(edit self, number: Number, places: Int) -> Number fails Problem {
+  spec exact = figure(number.coefficient, number.exponent)
+  claim if succeeds {
+    @has_rounded(exact, places, result, old self) and result.fits(@precision)
+  }
+
+  claim if fails problem {
+    problem == rounding_problem(exact, places, @precision) and self == old self
+  }
+
   if places < -max_exponent { fail :overflow }
-  if -places <= number.exponent { return number.padded_to(-places, @precision) }
+  if -places <= number.exponent {
+    spec padded = number.coefficient * pow10(number.exponent + places)
+    proof paper.padded_rounds(number.coefficient, number.exponent, -places)
+    proof rounding_problems(number, padded, places, @precision)
+    return number.padded_to(-places, @precision)
+  }
 
   rounded = rounding.to_place(number.coefficient, number.exponent, -places)
+  proof rounding_problems(number, rounded.coefficient, places, @precision)
   if rounded.coefficient.abs() >= power_of_ten(@precision) { fail :too_many_digits }
   answer = Number.new(rounded.coefficient, rounded.exponent)
   @is_inexact = @is_inexact | rounded.is_inexact
@@ -228,12 +282,24 @@ fn Context.round_any(edit self, number: Number, places: Int) -> Number fails Pro
 
 fn Number.padded_to(self, place: Int, precision: Precision) -> Number fails Problem {
   proved require place <= @exponent
+  spec padded = @coefficient * pow10(@exponent - place)
+  claim if succeeds {
+    result.coefficient == padded and result.exponent == place and size(padded) < pow10(precision)
+  }
+
+  claim if fails problem {
+    if @coefficient == 0 {
+      problem is :underflow and place < -999
+    } else {
+      problem is :too_many_digits and size(padded) >= pow10(precision)
+    }
+  }
 
   if @coefficient == 0 { return Number.new(0, place) }
 
   room = precision - count_digits(@coefficient.abs())
+  proof padding_keeps_range(@coefficient, @exponent, @exponent - place, precision - room, precision)
   if place < @exponent - room { fail :too_many_digits }
-  proof padding_keeps_range(@coefficient, @exponent, @exponent - place, precision - room)
   Number { coefficient: @coefficient * power_of_ten(@exponent - place), exponent: place }
 }
 

@@ -103,19 +103,43 @@ pub inline fn odd_if(magnitude: i128, is_cut: Bool) -> i128 {
 
 // Rounds coefficient * 10^exponent to a multiple of 10^place, which is a coarser place.
 pub fn to_place(coefficient: Coefficient, exponent: Int, place: Int) -> Rounded {
+  proved require -2000 < exponent < place < 2000
+  spec exact = figure(coefficient, exponent)
+  claim result.exponent == place and exact.rounds_to(result.coefficient, place)
+  claim result.is_inexact == not exact.equals(result.coefficient, place)
+
+  spec unit = pow10(place - exponent)
   if place - exponent > 18 {
+    proof pow10_grows(19, place - exponent)
+    proof paper.nearest_rounds(exact, size(coefficient), unit, place, 0)
     return Rounded { coefficient: 0, exponent: place, is_inexact: coefficient != 0 }
   }
 
   (nearest, is_inexact) = drop_digits(coefficient.abs(), place - exponent)
+  proof paper.nearest_rounds(
+    exact,
+    size(coefficient),
+    unit,
+    place,
+    if coefficient < 0 { -nearest } else { nearest },
+  )
   Rounded { coefficient: nearest, exponent: place, is_inexact }.negated_if(coefficient < 0)
 }
 
 // Returns magnitude / 10^count, rounded, and whether that's inexact.
 pub inline fn drop_digits(magnitude: Magnitude, count: Length) -> (Int, Bool) {
+  claim 0 <= result.0 <= pow10(17) and is_nearest(result.0, magnitude, pow10(count))
+  claim result.1 == (magnitude != result.0 * pow10(count))
+  claim never panics
+
   // A magnitude is under 2^60, so the estimate is short by less than a sixteenth.
   unit = power_of_ten(count)
   estimate = Int(u64(magnitude).mul_high(reciprocals[count]))
+  prove 0 <= magnitude - estimate * unit <= unit + unit / 16 and estimate < pow10(17) by {
+    cases count
+  }
+
+  prove 2 * (unit >> 1) == unit
   remainder = magnitude - estimate * unit
   (half_to_even(estimate, remainder, unit >> 1), (remainder != 0) & (remainder != unit))
 }
@@ -132,7 +156,7 @@ fn make_reciprocals() -> [u64; 19] {
 type Half = Int where 0 < it <= 500_000_000_000_000_000
 
 // Returns the whole number that's nearest to quotient + remainder / (2 * half). The quotient may be
-// an estimate, and the `require` checks that it was a good enough one.
+// an estimate, if it's as close as the `require` asks.
 pub inline fn half_to_even(quotient: Int, remainder: Int, half: Half) -> Int {
   require -half < remainder < 3 * half
 

@@ -64,15 +64,56 @@ proof fn far_sum_rounds_alike(
 }
 
 // Adding zeros makes a number that much longer, and leaves its first digit where it was.
-proof fn padding_keeps_range(coefficient: Int, exponent: Int, zeros: Int, count: Int) {
-  require coefficient != 0, zeros >= 0, digits.has_digits(size(coefficient), count)
+proof fn padding_keeps_range(
+  coefficient: Int,
+  exponent: Int,
+  zeros: Int,
+  count: Int,
+  precision: Int,
+) {
+  require coefficient != 0, precision >= 1, zeros >= 0, digits.has_digits(size(coefficient), count)
   require paper.is_in_range(coefficient, exponent)
 
   spec padded = coefficient * pow10(zeros)
-  claim pow10(count + zeros - 1) <= size(padded) < pow10(count + zeros)
+  claim (size(padded) < pow10(precision)) == (count + zeros <= precision)
   claim paper.is_in_range(padded, exponent - zeros)
 
   digits.padding(size(coefficient), count, count + zeros)
+  if count + zeros <= precision {
+    pow10_grows(count + zeros, precision)
+  } else {
+    pow10_grows(precision, count + zeros - 1)
+  }
+
   paper.range_by_length(coefficient, exponent, count)
   paper.range_by_length(padded, exponent - zeros, count + zeros)
+}
+
+// The problems of rounding to a place can be read off the digits that it gives.
+proof fn rounding_problems(number: Number, digits: Int, places: Int, precision: Precision) {
+  spec exact = figure(number.coefficient, number.exponent)
+
+  require places >= -999, exact.rounds_to(digits, -places)
+
+  claim exact.reaches(precision - places, precision) == (size(digits) >= pow10(precision))
+  claim exact.reaches(1000, 1000 + places) == paper.is_too_large(digits, -places)
+  claim paper.is_too_small(digits, -places) == (number.coefficient == 0 and places > 999)
+
+  x = figure(number.coefficient, number.exponent)
+  paper.rounded_reaches(x, digits, -places, precision)
+  paper.rounded_reaches(x, digits, -places, 1000 + places)
+  if places > 999 {
+    zeros = places - 999
+    least = pow10(zeros)
+    paper.rounded_reaches(x, digits, -places, zeros)
+    if number.coefficient == 0 {
+      paper.zero_against(x, 10 * least - 5, -places - 1)
+    } else {
+      unfold x.against(1, -999)
+      scaling_keeps_order(1, pow10(number.exponent + 999), size(number.coefficient))
+      prove x.against(1, -999) >= 0
+      paper.against_padded(x, 1, -999, zeros)
+      paper.against_larger(x, 10 * least - 5, -places - 1, least, -places)
+    }
+  }
 }

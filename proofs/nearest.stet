@@ -124,3 +124,16 @@ pub proof fn fitting_is_answer(digits: Int, place: Int, precision: Int) {
 
   unfold figure(digits, place).against(size(digits), place)
 }
+
+// Rounding a figure to a finer place only adds zeros.
+pub proof fn padded_rounds(digits: Int, exponent: Int, place: Int) {
+  require place <= exponent
+
+  spec padded = digits * pow10(exponent - place)
+  claim figure(digits, exponent).rounds_to(padded, place)
+  claim figure(digits, exponent).equals(padded, place)
+
+  zeros = pow10(exponent - place)
+  scaling_keeps_order(digits, 0, zeros)
+  nearest_rounds(figure(digits, exponent), size(digits * zeros), 1, place, digits * zeros)
+}

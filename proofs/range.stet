@@ -99,3 +99,17 @@ pub proof fn answer_range(x: Exact, digits: Int, place: Int, precision: Int) {
     answer_reaches(x, digits, place, precision, count, -999)
   }
 }
+
+// A value that's rounded to a place has over `count` digits exactly when it reaches that far.
+pub proof fn rounded_reaches(x: Exact, digits: Int, place: Int, count: Int) {
+  require x.denominator > 0, count >= 1, x.rounds_to(digits, place)
+  claim x.reaches(place + count, count) == (size(digits) >= pow10(count))
+
+  nines = 10 * pow10(count) - 5
+  prove pow10(count) % 2 == 0
+  if size(digits) >= pow10(count) {
+    against_larger(x, nines, place - 1, 10 * size(digits) - 5, place - 1)
+  } else {
+    against_larger(x, 10 * size(digits) + 5, place - 1, nines, place - 1)
+  }
+}
