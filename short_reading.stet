@@ -1,6 +1,10 @@
 // Quick ways to read an unsigned number with no exponent, such as "12.8450". Each returns the
 // coefficient and the exponent, or none for a text that it can't handle, well formed or not.
 
+part proofs/short_reading
+
+import ./notation { followed_by, is_plain, read_plain, spelled }
+
 const min_size = 4
 const max_size = 12
 
@@ -11,15 +15,12 @@ const ones: u64 = 0x0101_0101_0101_0101
 // so this takes no branch on either.
 pub inline fn read_by_words(text: [u8]) -> (Int, Int)? {
   claim if result is some((digits, place)) { 0 <= digits < pow10(18) and -7 <= place <= 0 }
+  claim result is none or result == read_plain(text)
+  claim never panics
 
   size = text.size
   if size < min_size or size > max_size { return none }
-
-  // The tail is the last eight bytes, and the head is the four before those. Each byte becomes its
-  // digit's value, and those that the text is too short to fill become leading zeros.
-  overlap = u64(text.load_le32(max(size - 8, 0))) * tables.tail_shift[size]
-  tail = (overlap | (u64(text.load_le32(size - 4)) << 32)) ^ tables.tail_zeros[size]
-  head = (text.load_le32(0) ^ 0x3030_3030) *% tables.head_shift[size]
+  (head, tail) = load_words(text)
 
   // A point has the bit 0x10 set, and no digit does. This is 8 if there's no point.
   point = (tail & (ones * 0x10)).trailing_zeros() >> 3
@@ -29,20 +30,44 @@ pub inline fn read_by_words(text: [u8]) -> (Int, Int)? {
   strays = (digits +% tables.headroom[point]) | digits | u64((head +% 0x7676_7676) | head)
   if (strays & (ones * 0x80)) != 0 { return none }
 
+  prove has_only_digits(head, tail, point) by { cases point }
+
   // The digits before the point move up a byte, to close the gap.
   closed = digits + (digits & tables.before_point[point]) * 255
+  proof gap_closes(tail, digits, closed, point)
   coefficient = four_digits(head) * tables.head_unit[point] + eight_digits(closed)
+  proof words_spell(text, head, tail, closed, point)
+  proof notation.plain_reads(text, size - 8 + point)
   (coefficient, Int(tables.exponent[point]))
+}
+
+// The tail is the last eight bytes, and the head is the four before those. Each byte becomes its
+// digit's value, and those that the text is too short to fill become leading zeros.
+inline fn load_words(text: [u8]) -> (u32, u64) {
+  require min_size <= text.size <= max_size
+  claim holds_text(result.0, result.1, text) by { cases text.size }
+
+  size = text.size
+  overlap = u64(text.load_le32(max(size - 8, 0))) * tables.tail_shift[size]
+  tail = (overlap | (u64(text.load_le32(size - 4)) << 32)) ^ tables.tail_zeros[size]
+  head = (text.load_le32(0) ^ 0x3030_3030) *% tables.head_shift[size]
+  (head, tail)
 }
 
 // Each multiplication joins neighbors: digits into twos, twos into fours, and fours into eight.
 inline fn eight_digits(digits: u64) -> Int {
+  claim if every k in 0..8 { lane(digits, k) <= 9 } {
+    result == 10_000 * four_lanes(digits, 0) + four_lanes(digits, 4)
+  }
+
   twos = ((digits *% ((10 << 8) + 1)) >> 8) & 0x00ff_00ff_00ff_00ff
   fours = ((twos *% ((100 << 16) + 1)) >> 16) & 0x0000_ffff_0000_ffff
   Int((fours *% ((10_000 << 32) + 1)) >> 32)
 }
 
 inline fn four_digits(digits: u32) -> Int {
+  claim if every k in 0..4 { lane(digits, k) <= 9 } { result == four_lanes(digits, 0) }
+
   twos = ((digits *% ((10 << 8) + 1)) >> 8) & 0x00ff_00ff
   Int((twos *% ((100 << 16) + 1)) >> 16)
 }
@@ -90,11 +115,15 @@ fn make_tables() -> Tables {
 // Handles up to 18 digits, counting any leading zeros.
 pub fn read_by_bytes(text: [u8]) -> (Int, Int)? {
   claim if result is some((digits, place)) { 0 <= digits < pow10(18) and -18 <= place <= 0 }
+  claim result is none or result == read_plain(text)
+  claim never panics
 
   var coefficient = 0, digit_count = 0, point: Int? = none
-  for byte in text {
+  for at, byte in text {
     invariant 0 <= coefficient < pow10(digit_count) and 0 <= digit_count <= 18
     invariant if point is some(before) { 0 <= before <= digit_count }
+    invariant digit_count == at - Int(point is not none) and coefficient == spelled(text, at)
+    invariant is_plain(text[..at], point else at)
 
     if byte.is_digit() and digit_count < 18 {
       coefficient = coefficient * 10 + (byte - '0')
@@ -107,5 +136,6 @@ pub fn read_by_bytes(text: [u8]) -> (Int, Int)? {
   }
 
   if digit_count == 0 { return none }
+  proof notation.plain_reads(text, point else text.size)
   (coefficient, (point else digit_count) - digit_count)
 }
