@@ -5,7 +5,7 @@
 
 pub module
 
-part context, text, proofs/context
+part context, text, proofs/context, proofs/text
 
 import decimal
 import ./digits { Length, count_digits, power_as_fraction, power_of_ten, wide_power_of_ten }
@@ -55,16 +55,9 @@ Problem is Shown {
 
 // Returns coefficient * 10^exponent, with exactly those digits.
 pub fn Number.new(coefficient: Int, exponent: Int) -> Number fails Problem {
-  spec fits = size(coefficient) < pow10(18)
   claim never panics
-  claim if succeeds {
-    result.coefficient == coefficient and result.exponent == exponent
-  }
-
-  claim succeeds == (fits and paper.is_in_range(coefficient, exponent))
-  claim (fails :too_many_digits) == not fits
-  claim (fails :overflow) == (fits and paper.is_too_large(coefficient, exponent))
-  claim (fails :underflow) == (fits and paper.is_too_small(coefficient, exponent))
+  claim if succeeds { result.is_exactly(figure(coefficient, exponent)) }
+  claim if fails problem { problem == holding_problem(figure(coefficient, exponent)) }
 
   digits = Coefficient.of(coefficient) else fail :too_many_digits
   proof paper.range_by_length(digits, exponent, count_digits(digits.abs()))
@@ -75,6 +68,18 @@ pub fn Number.new(coefficient: Int, exponent: Int) -> Number fails Problem {
   if first_place > max_exponent { fail :overflow }
   if first_place < min_exponent { fail :underflow }
   Number { coefficient: digits, exponent }
+}
+
+spec fn Number.is_exactly(self, written: Exact) -> Bool {
+  figure(@coefficient, @exponent) == written
+}
+
+// Why a Number can't have just the digits that were written, if it can't.
+spec fn holding_problem(written: Exact) -> Problem? {
+  if size(written.numerator) >= pow10(18) { return :too_many_digits }
+  if paper.is_too_large(written.numerator, written.exponent) { return :overflow }
+  if paper.is_too_small(written.numerator, written.exponent) { return :underflow }
+  none
 }
 
 // Returns -1, 0 or 1 as this number is less than, equal to or greater than the other in value.

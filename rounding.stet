@@ -48,7 +48,9 @@ fn shorten(exact: i128, exponent: Int, precision: Precision) -> Rounded {
   spec cut = max(dropped - 18, 0)
   spec kept = if exact < 0 { -magnitude } else { magnitude }
   proof if dropped > 18 {
-    odd_cut_rounds_alike(exact, kept, cut, exponent + cut, 17 + precision, precision)
+    odd_cut_is_shorter(size(exact), magnitude, cut, 17 + precision)
+    pow10_grows(precision + 1, precision + 17)
+    odd_cut_rounds_alike(exact, kept, cut, exponent + cut, precision)
   }
 
   unit = power_of_ten(min(dropped, 18))

@@ -8,47 +8,108 @@ const max_plain_places = 18
 // Reads text such as "2.50", "-.5" or "1.20e3", and keeps every digit after the leading zeros. It
 // never rounds. Spaces and separators are malformed.
 pub inline fn Number.parse(text: Str) -> Number fails Problem {
+  claim never panics
+  claim if notation.read(text) is some(written) {
+    (if succeeds { result.is_exactly(written) })
+      and if fails problem { problem == holding_problem(written) }
+  } else {
+    fails :malformed
+  }
+
   (coefficient, exponent) = read_by_words(text) else return parse_any_form(text)
+  proof notation.plain_bytes(text)
+  proof notation.signed_plain_reads(text, coefficient, exponent)
   proof clear_of_edges(coefficient, exponent)
   Number { coefficient, exponent }
 }
 
 fn parse_any_form(text: Str) -> Number fails Problem {
+  claim never panics
+  claim if notation.read(text) is some(written) {
+    (if succeeds { result.is_exactly(written) })
+      and if fails problem { problem == holding_problem(written) }
+  } else {
+    fails :malformed
+  }
+
   (digits, exponent) = scan(text)
+  proof if notation.read(text) is some(written) {
+    head_is_whole_or_long(digits, exponent, written, 1)
+  }
+
   Number.new(Int.of(digits) else fail :too_many_digits, exponent)
 }
 
 // Reads the same forms as `Number.parse`, with any number of digits, and rounds to the precision.
 pub fn Context.parse(edit self, text: Str) -> Number fails Problem {
+  claim never panics
+  claim if notation.read(text) is some(exact) {
+    (if succeeds { @has_answered(exact, result, old self) })
+      and if fails problem { @has_refused(exact, problem, old self) }
+  } else {
+    fails :malformed
+  }
+
   (digits, exponent) = scan(text)
+  proof if notation.read(text) is some(exact) {
+    head_is_whole_or_long(digits, exponent, exact, @precision)
+  }
+
   @round_once(digits, exponent)
 }
 
 // Returns the text's first 20 significant digits, with their sign, and the last one's exponent. If
 // any later digit isn't zero, the last is made odd, so that they round as the whole text would.
 fn scan(text: Str) -> (i128, Int) fails Problem {
+  claim never panics
+  claim if notation.read(text) is some(exact) {
+    succeeds and is_head_of(result.0, result.1, exact)
+  } else {
+    fails :malformed
+  }
+
   claim if succeeds { size(result.0) < pow10(20) and has_headroom(result.1) }
 
   is_negative = text.starts_with("-")
   unsigned = text.bytes[Int(is_negative or text.starts_with("+"))..]
   (digits, exponent) =
     read_by_words(unsigned) else read_by_bytes(unsigned) else return scan_long(text)
+  proof notation.signed_plain_reads(text, digits, exponent)
   (if is_negative { -digits } else { digits }, exponent)
 }
 
 // Does the same for any text, including one that has an exponent.
 fn scan_long(text: Str) -> (i128, Int) fails Problem {
+  claim never panics
+  claim if notation.read(text) is some(exact) {
+    succeeds and is_head_of(result.0, result.1, exact)
+  } else {
+    fails :malformed
+  }
+
   claim if succeeds { size(result.0) < pow10(20) and has_headroom(result.1) }
 
-  written = decimal.split(text) else fail :malformed
+  written = split(text) else fail :malformed
 
   var magnitude = i128(0), exponent = written.scale()
   for run, digits in [written.whole, written.fraction] {
-    invariant 0 <= magnitude < pow10(20) and 0 <= exponent - written.scale() <= run << 56
+    invariant is_head(magnitude, exponent - written.scale(), runs_before(written, run))
 
     for at, byte in digits.bytes {
-      invariant 0 <= magnitude < pow10(20) and 0 <= exponent - written.scale() <= (run << 56) + at
+      invariant is_head(
+        magnitude,
+        exponent - written.scale(),
+        runs_before(written, run) + digits.bytes[..at],
+      )
 
+      proof head_grows(
+        magnitude,
+        exponent - written.scale(),
+        runs_before(written, run) + digits.bytes[..at],
+        byte,
+      )
+      prove runs_before(written, run) + digits.bytes[..at + 1]
+        == runs_before(written, run) + digits.bytes[..at] + [byte]
       if magnitude < wide_power_of_ten(max_precision + 1) {
         magnitude = magnitude * 10 + (byte - '0')
       } else {
@@ -59,6 +120,23 @@ fn scan_long(text: Str) -> (i128, Int) fails Problem {
   }
 
   (if written.is_negative { -magnitude } else { magnitude }, exponent)
+}
+
+// It's here so that std's splitting can be proved to follow the notation.
+inline fn split(text: Str) -> decimal.Written? {
+  claim if result is some(written) {
+    magnitude = value_of_digits(written.whole.bytes + written.fraction.bytes, 10)
+    notation.are_digits(written.whole)
+      and notation.are_digits(written.fraction)
+      and notation.read(text)
+        == some(figure(if written.is_negative { -magnitude } else { magnitude }, written.scale()))
+  } else {
+    notation.read(text) is none
+  } by {
+    unfold notation.read(text)
+  }
+
+  decimal.split(text)
 }
 
 Number is Shown {

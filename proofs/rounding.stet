@@ -16,32 +16,36 @@ pub spec fn is_cut_to_odd(short: Int, long: Int, unit: Int) -> Bool {
   long == short * unit or (short % 2 == 1 and (short - 1) * unit < long < (short + 1) * unit)
 }
 
+proof fn odd_cut_is_shorter(long: Int, short: Int, count: Int, first: Int) {
+  require count >= 0, first >= 0, is_cut_to_odd(short, long, pow10(count))
+  require pow10(first + count) <= long < pow10(first + count + 1)
+  claim pow10(first) <= short < pow10(first + 1)
+
+  unit = pow10(count)
+  pow10_of_sum(first, count)
+  pow10_of_sum(first + 1, count)
+  scaling_keeps_order(short, pow10(first), unit)
+  scaling_keeps_order(short + 1, pow10(first), unit)
+  scaling_keeps_order(short, pow10(first + 1), unit)
+  scaling_keeps_order(short - 1, pow10(first + 1), unit)
+  prove pow10(first + 1) % 2 == 0
+}
+
+// An odd digit can stand for those that were cut, if it has another between it and the precision.
 pub proof fn odd_cut_rounds_alike(
   long: Int,
   short: Int,
   count: Int,
   exponent: Int,
-  first: Int,
   precision: Int,
 ) {
-  require count >= 0, 1 <= precision < first, (short < 0) == (long < 0)
-  require is_cut_to_odd(size(short), size(long), pow10(count))
-  require pow10(first + count) <= size(long) < pow10(first + count + 1)
-  claim pow10(first) <= size(short) < pow10(first + 1)
+  require count >= 0, precision >= 1, size(short) >= pow10(precision + 1)
+  require (short < 0) == (long < 0), is_cut_to_odd(size(short), size(long), pow10(count))
   claim paper.rounds_alike(figure(short, exponent), figure(long, exponent - count), precision)
 
   n = size(short)
-  unit = pow10(count)
-  pow10_of_sum(first, count)
-  pow10_of_sum(first + 1, count)
-  scaling_keeps_order(n, pow10(first), unit)
-  scaling_keeps_order(n + 1, pow10(first), unit)
-  scaling_keeps_order(n, pow10(first + 1), unit)
-  scaling_keeps_order(n - 1, pow10(first + 1), unit)
-  prove pow10(first + 1) % 2 == 0
-  pow10_grows(precision + 1, first)
-  scaling_keeps_order(n / 10 * 10, n - 1, unit)
-  scaling_keeps_order(n / 10 * 10 + 10, n + 1, unit)
+  scaling_keeps_order(n / 10 * 10, n - 1, pow10(count))
+  scaling_keeps_order(n / 10 * 10 + 10, n + 1, pow10(count))
   prove paper.is_cut(short, long, count, 1)
   paper.cut_rounds_alike(short, long, count, 1, exponent, precision)
 }
