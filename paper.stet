@@ -113,3 +113,11 @@ pub spec fn is_too_small(digits: Int, place: Int) -> Bool {
 pub spec fn is_in_range(digits: Int, place: Int) -> Bool {
   not is_too_large(digits, place) and not is_too_small(digits, place)
 }
+
+// How many digits it has. A zero has one.
+pub spec fn length(n: Int) -> Int {
+  require n >= 0
+  claim result >= 1 and pow10(result - 1) <= max(n, 1) < pow10(result)
+
+  if n < 10 { 1 } else { 1 + length(n / 10) }
+}

@@ -1,6 +1,17 @@
 // Laws that no one function's claims can state.
 
+import ./assay { Number }
+import ./notation
 import ./paper { Exact, size }
+
+// A printed number reads back with the same digits and trailing zeros.
+pub proof fn printed_reads_back(number: Number) {
+  claim Number.parse("{number}") == number
+
+  count = paper.length(size(number.coefficient))
+  paper.range_by_length(number.coefficient, number.exponent, count)
+  notation.written_reads_back(number.coefficient, number.exponent)
+}
 
 // How far a figure is from the true value, in units of 10^base / denominator.
 spec fn distance(x: Exact, digits: Int, place: Int, base: Int) -> Int {

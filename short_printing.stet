@@ -1,14 +1,23 @@
 // Lays out a number of up to 12 digits in one 16-byte vector, with no branch on its length or its
 // places.
 
+part proofs/short_printing
+
 import ./digits { count_digits }
+import ./notation { last_digits }
+import ./paper
 
 const max_digits = 12
 
 // The text is the first `size` characters.
 pub data Printed { characters: [Ascii; 16], size: u8 }
 
+pub spec fn Printed.text(self) -> [u8] { @characters[..min(@size, 16)] }
+
 pub inline fn Printed.add_to(self, edit out: Text) {
+  proved require @size <= 16
+  claim out == old out + @text()
+
   // Copying all 16 bytes and cutting some off takes no branch on the length.
   end = out.size + @size
   out.add(@characters.as_str())
@@ -18,6 +27,12 @@ pub inline fn Printed.add_to(self, edit out: Text) {
 // Prints coefficient * 10^exponent. Returns none if it's negative, stops short of the units, or has
 // over 12 digits, counting the zeros in front of one such as 0.005.
 pub inline fn print(coefficient: Int, exponent: Int) -> Printed? {
+  claim if result is some(short) {
+    short.size <= 16 and short.text() == notation.write(coefficient, exponent)
+  }
+
+  claim never panics
+
   if not (0 <= coefficient < 1_000_000_000_000 and -max_digits < exponent <= 0) { return none }
 
   millions = u32(coefficient / 1_000_000)
@@ -27,15 +42,26 @@ pub inline fn print(coefficient: Int, exponent: Int) -> Printed? {
   for k in 0..4 { row[4 + k] = tables.triples[millions % 1000][k] }
   for k in 0..4 { row[8 + k] = tables.triples[units / 1000][k] }
   for k in 0..4 { row[12 + k] = tables.triples[units % 1000][k] }
+  proof triple_is_digits(millions / 1000)
+  proof triple_is_digits(millions % 1000)
+  proof triple_is_digits(units / 1000)
+  proof triple_is_digits(units % 1000)
+  proof twelve_digits(coefficient)
+  prove holds_digits(row, last_digits(coefficient, 12))
 
   // The size comes from the number and not from its text, since a caller who copies the text has to
   // wait for it.
-  shape = shape_of(-exponent, count_digits(coefficient))
+  length = count_digits(coefficient)
+  proof paper.length_is(coefficient, length)
+  proof if length > 12 { pow10_grows(12, length - 1) }
+  shape = shape_of(-exponent, length)
 
   // The mask changes nothing, but without it the compiler doesn't make this one shuffle.
   order = tables.orders[shape]
   var characters: [Ascii; 16] = [0; 16]
   for k in 0..16 { characters[k] = row[order[k] & 15] }
+  prove every k in 0..16 { characters[k] == row[order[k] & 15] }
+  proof shuffle_prints(coefficient, -exponent, length, row, characters)
   Printed { characters, size: tables.sizes[shape] }
 }
 

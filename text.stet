@@ -143,6 +143,9 @@ Number is Shown {
   // Prints the number so that `parse` reads back the same digits and trailing zeros. One that's
   // rounded to tens or coarser gets an exponent, as in 1.2e3, since 1200 would have four digits.
   fn text(self) -> Text {
+    claim result == notation.write(@coefficient, @exponent)
+    claim never panics
+
     short = short_printing.print(@coefficient, @exponent) else return @text_in_any_form()
     var printed: Text = short.characters.as_str()
     printed.truncate(short.size)
@@ -151,6 +154,8 @@ Number is Shown {
 }
 
 fn Number.text_in_any_form(self) -> Text {
+  claim result == notation.write(@coefficient, @exponent)
+
   var printed = ""
   @print_any_form_to(edit printed)
   printed
@@ -158,17 +163,23 @@ fn Number.text_in_any_form(self) -> Text {
 
 // Appends what "{number}" gives, without making a Text of its own.
 pub inline fn Number.print_to(self, edit out: Text) {
+  claim out == old out + notation.write(@coefficient, @exponent)
+  claim never panics
+
   short = short_printing.print(@coefficient, @exponent) else return @print_any_form_to(edit out)
   short.add_to(edit out)
 }
 
 fn Number.print_any_form_to(self, edit out: Text) {
+  claim out == old out + notation.write(@coefficient, @exponent)
+
   if @coefficient < 0 { out.push('-') }
   magnitude = @coefficient.abs()
   if short_printing.print(magnitude, @exponent) is some(short) { return short.add_to(edit out) }
 
   later_digits = count_digits(magnitude) - 1
   first_place = @exponent + later_digits
+  proof paper.length_is(magnitude, later_digits + 1)
 
   if @exponent > 0 or first_place < -max_plain_places {
     add_with_point(edit out, magnitude, later_digits)
@@ -180,9 +191,17 @@ fn Number.print_any_form_to(self, edit out: Text) {
 }
 
 fn add_with_point(edit out: Text, magnitude: Int, places: Int) {
-  if places == 0 { return out.add_int(magnitude) }
+  proved require 0 <= magnitude < pow10(18), 0 <= places <= 36
+  claim out == old out + notation.with_point(magnitude, places)
+
+  if places == 0 {
+    proof notation.point_divides(magnitude, 0, magnitude, 0)
+    return out.add_int(magnitude)
+  }
 
   unit = power_of_ten(min(places, max_precision))
+  proof pow10_grows(min(places, 18), places)
+  proof notation.point_divides(magnitude, places, magnitude / unit, magnitude % unit)
   out.add_int(magnitude / unit)
   out.push('.')
   out.add_padded(magnitude % unit, places)

@@ -2,13 +2,6 @@
 
 part of paper
 
-pub spec fn length(n: Int) -> Int {
-  require n >= 0
-  claim result >= 1 and pow10(result - 1) <= max(n, 1) < pow10(result)
-
-  if n < 10 { 1 } else { 1 + length(n / 10) }
-}
-
 // A figure's range depends on where its first digit is.
 pub proof fn range_by_length(digits: Int, place: Int, count: Int) {
   require count >= 1, pow10(count - 1) <= max(size(digits), 1) < pow10(count)
@@ -112,4 +105,12 @@ pub proof fn rounded_reaches(x: Exact, digits: Int, place: Int, count: Int) {
   } else {
     against_larger(x, 10 * size(digits) + 5, place - 1, nines, place - 1)
   }
+}
+
+pub proof fn length_is(n: Int, count: Int) {
+  require n >= 0, count >= 1, pow10(count - 1) <= max(n, 1) < pow10(count)
+  claim length(n) == count
+
+  if length(n) < count { pow10_grows(length(n), count - 1) }
+  if length(n) > count { pow10_grows(count, length(n) - 1) }
 }
