@@ -87,6 +87,7 @@ spec fn holding_problem(written: Exact) -> Problem? {
 pub inline fn Number.compare(self, other: Number) -> Int {
   claim never allocates
   claim never panics
+  claim terminates
 
   // Written out to the finer one's last place, the two are whole numbers in that order.
   spec place = min(@exponent, other.exponent)

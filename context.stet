@@ -44,9 +44,17 @@ spec fn Context.has_refused(self, exact: Exact, problem: Problem, before: Contex
   }
 }
 
-pub fn Context.new(precision: Precision) -> Context { Context { precision, is_inexact: false } }
+pub fn Context.new(precision: Precision) -> Context {
+  claim result.precision == precision and not result.is_inexact
 
-pub fn Context.clear_inexact(edit self) { @is_inexact = false }
+  Context { precision, is_inexact: false }
+}
+
+pub fn Context.clear_inexact(edit self) {
+  claim not @is_inexact and @precision == old @precision
+
+  @is_inexact = false
+}
 
 // The sum has as many places as the finer of the two, if the precision has room for them.
 pub inline fn Context.add(edit self, a: Number, b: Number) -> Number fails Problem {

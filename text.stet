@@ -9,6 +9,7 @@ const max_plain_places = 18
 // never rounds. Spaces and separators are malformed.
 pub inline fn Number.parse(text: Str) -> Number fails Problem {
   claim never panics
+  claim terminates
   claim if notation.read(text) is some(written) {
     (if succeeds { result.is_exactly(written) })
       and if fails problem { problem == holding_problem(written) }
@@ -43,6 +44,7 @@ fn parse_any_form(text: Str) -> Number fails Problem {
 // Reads the same forms as `Number.parse`, with any number of digits, and rounds to the precision.
 pub fn Context.parse(edit self, text: Str) -> Number fails Problem {
   claim never panics
+  claim terminates
   claim if notation.read(text) is some(exact) {
     (if succeeds { @has_answered(exact, result, old self) })
       and if fails problem { @has_refused(exact, problem, old self) }
@@ -96,20 +98,12 @@ fn scan_long(text: Str) -> (i128, Int) fails Problem {
     invariant is_head(magnitude, exponent - written.scale(), runs_before(written, run))
 
     for at, byte in digits.bytes {
-      invariant is_head(
-        magnitude,
-        exponent - written.scale(),
-        runs_before(written, run) + digits.bytes[..at],
-      )
+      spec seen = runs_before(written, run) + digits.bytes[..at]
 
-      proof head_grows(
-        magnitude,
-        exponent - written.scale(),
-        runs_before(written, run) + digits.bytes[..at],
-        byte,
-      )
-      prove runs_before(written, run) + digits.bytes[..at + 1]
-        == runs_before(written, run) + digits.bytes[..at] + [byte]
+      invariant is_head(magnitude, exponent - written.scale(), seen)
+
+      proof head_grows(magnitude, exponent - written.scale(), seen, byte)
+      prove runs_before(written, run) + digits.bytes[..at + 1] == seen + [byte]
       if magnitude < wide_power_of_ten(max_precision + 1) {
         magnitude = magnitude * 10 + (byte - '0')
       } else {
@@ -122,7 +116,7 @@ fn scan_long(text: Str) -> (i128, Int) fails Problem {
   (if written.is_negative { -magnitude } else { magnitude }, exponent)
 }
 
-// It's here so that std's splitting can be proved to follow the notation.
+// std doesn't say which texts it splits, so this claims that they're just those of our notation.
 inline fn split(text: Str) -> decimal.Written? {
   claim if result is some(written) {
     magnitude = value_of_digits(written.whole.bytes + written.fraction.bytes, 10)
@@ -145,6 +139,7 @@ Number is Shown {
   fn text(self) -> Text {
     claim result == notation.write(@coefficient, @exponent)
     claim never panics
+    claim terminates
 
     short = short_printing.print(@coefficient, @exponent) else return @text_in_any_form()
     var printed: Text = short.characters.as_str()
@@ -165,6 +160,7 @@ fn Number.text_in_any_form(self) -> Text {
 pub inline fn Number.print_to(self, edit out: Text) {
   claim out == old out + notation.write(@coefficient, @exponent)
   claim never panics
+  claim terminates
 
   short = short_printing.print(@coefficient, @exponent) else return @print_any_form_to(edit out)
   short.add_to(edit out)
