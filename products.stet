@@ -9,7 +9,7 @@ import ./paper { figure, is_nearest, size }
 import ./rounding { Rounded, half_to_even, has_headroom }
 
 // Rounds a * b * 10^exponent to at most `precision` digits.
-pub inline fn multiply(
+internal inline fn multiply(
   a: Coefficient,
   b: Coefficient,
   exponent: Int,

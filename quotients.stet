@@ -9,7 +9,7 @@ import ./rounding { Rounded, has_headroom }
 
 // Rounds a / b * 10^exponent to `precision` digits. If that's exact, it then removes the trailing
 // zeros that stand for powers of ten below `written_to`. Both magnitudes are above zero.
-pub inline fn divide(
+internal inline fn divide(
   a: Magnitude,
   b: Magnitude,
   exponent: Int,

@@ -19,7 +19,7 @@ pub spec fn Rounded.answers(self, exact: Exact, precision: Int) -> Bool {
 pub spec fn has_headroom(exponent: Int) -> Bool { size(exponent) <= 1 << 60 }
 
 // Rounds exact * 10^exponent to at most `precision` digits. `exact` has at most 37.
-pub inline fn to_precision(exact: i128, exponent: Int, precision: Precision) -> Rounded {
+internal inline fn to_precision(exact: i128, exponent: Int, precision: Precision) -> Rounded {
   proved require size(exact) < pow10(37), has_headroom(exponent)
   claim result.answers(figure(exact, exponent), precision)
   claim never panics
@@ -104,7 +104,7 @@ pub inline fn odd_if(magnitude: i128, is_cut: Bool) -> i128 {
 }
 
 // Rounds coefficient * 10^exponent to a multiple of 10^place, which is a coarser place.
-pub fn to_place(coefficient: Coefficient, exponent: Int, place: Int) -> Rounded {
+internal fn to_place(coefficient: Coefficient, exponent: Int, place: Int) -> Rounded {
   proved require -2000 < exponent < place < 2000
   spec exact = figure(coefficient, exponent)
   claim result.exponent == place and exact.rounds_to(result.coefficient, place)

@@ -14,7 +14,7 @@ pub data Printed { characters: [Ascii; 16], size: u8 }
 
 pub spec fn Printed.text(self) -> [u8] { @characters[..min(@size, 16)] }
 
-pub inline fn Printed.add_to(self, edit out: Text) {
+internal inline fn Printed.add_to(self, edit out: Text) {
   proved require @size <= 16
   claim out == old out + @text()
 
