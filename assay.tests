@@ -41,7 +41,10 @@ test "comparing agrees with longhand" (seed: u64) {
   }
 }
 
-test "a range error names the limit" {
+test "each problem says what went wrong, and a range error names the limit" {
+  expect "{Problem.malformed}" == "the text isn't a decimal number"
+  expect "{Problem.too_many_digits}" == "the number needs more digits than the precision allows"
+  expect "{Problem.division_by_zero}" == "division by zero"
   expect "{Problem.overflow}" == "the number's exponent is above 999"
   expect "{Problem.underflow}" == "the number's exponent is below -999"
 }

@@ -111,8 +111,17 @@ pub fn round(full: Figure, places: Int, precision: Int) -> Answer {
   in_range(answer)
 }
 
-// Reads a sign, digits and a point, one character at a time. It knows nothing of exponents.
+// Reads a number, and any exponent after it, which has to be a small one.
 pub fn read(text: Str) -> Figure? {
+  lowered = text.lower_ascii()
+  (before, after) = lowered.cut('e')
+  full = try read_without_exponent(before)
+  shift = after else return full
+  Figure { ..full, exponent: full.exponent + (try shift.to_int()) }
+}
+
+// Reads a sign, digits and a point, one character at a time.
+fn read_without_exponent(text: Str) -> Figure? {
   unsigned = text.strip_prefix("-") else text.strip_prefix("+") else text
   (whole, after_point) = unsigned.cut('.')
   fraction = after_point else ""

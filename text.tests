@@ -100,7 +100,7 @@ test "any printed number reads back the same" (seed: u64) {
   }
 }
 
-// The text mustn't have an exponent.
+// The text's number has to be within the range.
 fn expect_read_as_longhand(text: Str) {
   var context = Context.new(18)
   figure = longhand.read(text) else {
@@ -126,6 +126,16 @@ test "text of every length reads as longhand does, wherever its point is" (seed:
     expect_read_as_longhand("{sign}{digits}")
     for point in 0..=count {
       expect_read_as_longhand("{sign}{digits[..point]}.{digits[point..]}")
+    }
+  }
+}
+
+test "every short text of signs, points, digits and e's reads as longhand does" {
+  symbols = ["", "0", "7", ".", "+", "-", "e", "E"]
+  start = symbols[each(0..symbols.size)] + symbols[each(0..symbols.size)]
+  for third in symbols {
+    for fourth in symbols {
+      for end in ["", "0", "7", "."] { expect_read_as_longhand("{start}{third}{fourth}{end}") }
     }
   }
 }

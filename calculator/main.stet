@@ -10,6 +10,8 @@ fn work(edit context: Context, operation: Str, a: Str, b: Str) -> Number {
     "multiply" => context.multiply(Number.parse(a), Number.parse(b))
     "divide" => context.divide(Number.parse(a), Number.parse(b))
     "round" => context.round(Number.parse(a), b.to_int() else panic("bad places"))
+    "compare" => Number.new(Number.parse(a).compare(Number.parse(b)), 0)
+    "parse" => context.parse("{a}e{b}")
     else => panic("unknown operation")
   }
 }
