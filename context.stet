@@ -83,7 +83,6 @@ pub inline fn Context.add(edit self, a: Number, b: Number) -> Number fails Probl
       and left.checked_add(right) is some(coefficient)
       and -limit < coefficient < limit
       and is_clear_of_edges(exponent) {
-    proof paper.fitting_is_answer(coefficient, exponent, @precision)
     proof paper.answer_range(figure(coefficient, exponent), coefficient, exponent, @precision)
     proof clear_of_edges(coefficient, exponent)
     return Number { coefficient, exponent }
@@ -175,7 +174,6 @@ fn divide_signed(a: Number, b: Number, precision: Precision) -> Rounded {
   claim result.answers(exact, precision)
 
   if a.coefficient == 0 {
-    proof paper.against_zero(exact, exact.written_to)
     return Rounded { coefficient: 0, exponent: written_to(a, b), is_inexact: false }
   }
 

@@ -131,9 +131,4 @@ proof fn width_bounds(n: Int) {
 pub proof fn padding(magnitude: Int, count: Int, length: Int) {
   require magnitude > 0, has_digits(magnitude, count), count <= length
   claim pow10(length - 1) <= magnitude * pow10(length - count) < pow10(length)
-
-  pow10_of_sum(count - 1, length - count)
-  pow10_of_sum(count, length - count)
-  scaling_keeps_order(magnitude, pow10(count - 1), pow10(length - count))
-  scaling_keeps_order(magnitude, pow10(count), pow10(length - count))
 }

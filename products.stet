@@ -32,7 +32,6 @@ fn multiply_any(a: Coefficient, b: Coefficient, exponent: Int, precision: Precis
   claim result.answers(figure(a * b, exponent), precision)
   claim never panics
 
-  proof product_size(a, b)
   if b != 0 and multiply_quickly(a.abs(), b.abs(), exponent, precision) is some(product) {
     proof paper.negated_answer(
       figure(size(a) * size(b), exponent),
@@ -66,7 +65,6 @@ inline fn multiply_quickly(
   var full: Magnitude = a, zeros = 0
   if a < power_of_ten(precision - 1) {
     if a.checked_mul(b) is some(coefficient) and coefficient < limit {
-      proof paper.fitting_is_answer(coefficient, exponent, precision)
       return Rounded { coefficient, exponent, is_inexact: false }
     }
 
@@ -75,8 +73,6 @@ inline fn multiply_quickly(
     full = a * power_of_ten(zeros)
   }
 
-  prove a * b >= pow10(precision - 1)
-  prove full * b == a * b * pow10(zeros)
   product = try scale(full, b, exponent - zeros, precision)
   proof paper.padded_answer(
     a * b,
@@ -121,7 +117,6 @@ inline fn scale(a: Magnitude, b: Magnitude, exponent: Int, precision: Precision)
   // The remainder is small, so the low 64 bits of each product are enough to find it.
   proof low_bits_suffice(widened, u64(padded), estimate)
   remainder = Int.wrap(widened *% u64(padded) -% estimate *% unit)
-  prove remainder == widened * padded - estimate * unit
   nearest = half_to_even(Int(estimate), remainder, unit / 2)
   if nearest >= power_of_ten(precision) { return none }
 

@@ -44,10 +44,8 @@ pub proof fn nothing_is_nearer(
   hundredth = x.denominator * pow10(place - 2 - lowest)
   other = size(rival) * x.denominator * pow10(rival_place - lowest)
   prove hundredth > 0
-  prove pow10(place - 1 - lowest) == 10 * pow10(place - 2 - lowest)
   prove pow10(place - lowest) == 100 * pow10(place - 2 - lowest)
   paper.answer_range(x, digits, place, precision)
-  distance_by_sizes(x, digits, place, lowest)
   distance_by_sizes(x, rival, rival_place, lowest)
   prove distance(x, digits, place, lowest) == size(value - 100 * n * hundredth)
   paper.against_at(x, n, place, lowest)
@@ -57,7 +55,6 @@ pub proof fn nothing_is_nearer(
     paper.against_at(x, 10 * n + 5, place - 1, lowest)
     paper.against_at(x, 100 * least - 5, place - 2, lowest)
     prove size(value - 100 * n * hundredth) <= 50 * hundredth
-    prove n > least or value >= (100 * least - 5) * hundredth
     if rival_place >= place {
       steps = size(rival) * pow10(rival_place - place)
       pow10_of_sum(rival_place - place, place - lowest)
@@ -65,18 +62,8 @@ pub proof fn nothing_is_nearer(
       scaling_keeps_order(steps, n, hundredth)
     } else {
       pow10_grows(rival_place - lowest, place - 1 - lowest)
-      scaling_keeps_order(pow10(rival_place - lowest), pow10(place - 1 - lowest), x.denominator)
-      product_grows(
-        size(rival),
-        x.denominator * pow10(rival_place - lowest),
-        10 * least - 1,
-        10 * hundredth,
-      )
       prove other <= (100 * least - 10) * hundredth
-      scaling_keeps_order(least, n, hundredth)
     }
-
-    prove size(value - 100 * n * hundredth) <= size(value - other)
   }
 }
 
@@ -90,11 +77,6 @@ proof fn distance_by_sizes(x: Exact, digits: Int, place: Int, base: Int) {
 
   claim distance(x, digits, place, base) >= apart
   claim if x.has_sign_of(digits) { distance(x, digits, place, base) == apart }
-
-  scaling_keeps_order(x.numerator, 0, pow10(x.exponent - base))
-  scaling_keeps_order(digits, 0, x.denominator)
-  scaling_keeps_order(digits * x.denominator, 0, pow10(place - base))
-  cases x.numerator < 0, digits < 0
 }
 
 // It leaves no choice of digits or of trailing zeros.
@@ -112,18 +94,13 @@ pub proof fn only_one_answer(
 
   least = pow10(precision - 1)
   zeros = other_place - place
-  answer_rounds(x, digits, place, precision)
-  answer_rounds(x, other, other_place, precision)
   if zeros == 0 {
     one_nearest(x, digits, other, place)
   } else if size(other) < least {
     padded = other * pow10(zeros)
-    scaling_keeps_order(other, 0, pow10(zeros))
     paper.against_padded(x, size(other), other_place, zeros)
-    prove x.equals(padded, place)
     exact_rounds(x, padded, place)
     one_nearest(x, digits, padded, place)
-    prove padded == 10 * (other * pow10(zeros - 1))
   } else {
     prove x.against(100 * least - 5, other_place - 2) >= 0 by {
       paper.against_larger(x, 100 * least - 5, other_place - 2, size(other), other_place)
@@ -143,29 +120,13 @@ pub proof fn only_one_answer(
   }
 }
 
-proof fn answer_rounds(x: Exact, digits: Int, place: Int, precision: Int) {
-  require x.denominator > 0, x.has_answer(digits, place, precision)
-  claim x.rounds_to(digits, place)
-
-  if x.equals(digits, place) { exact_rounds(x, digits, place) }
-}
-
 proof fn exact_rounds(x: Exact, digits: Int, place: Int) {
   require x.denominator > 0, x.equals(digits, place)
   claim x.rounds_to(digits, place)
-
-  paper.against_larger(x, 10 * size(digits) - 5, place - 1, size(digits), place)
-  paper.against_larger(x, size(digits), place, 10 * size(digits) + 5, place - 1)
 }
 
 // Nor does `rounds_to`, which is what `round` is proved to give.
 pub proof fn one_nearest(x: Exact, digits: Int, other: Int, place: Int) {
   require x.denominator > 0, x.rounds_to(digits, place), x.rounds_to(other, place)
   claim digits == other
-
-  low = min(size(digits), size(other))
-  high = max(size(digits), size(other))
-  if low < high {
-    paper.against_larger(x, 10 * low + 5, place - 1, 10 * high - 5, place - 1)
-  }
 }

@@ -43,7 +43,6 @@ internal inline fn divide(
   prove numerator < (1 << 60) * divisor by { scaling_keeps_order(limit, 1 << 60, divisor) }
   (nearest, remainder) = u64(numerator >> 64).div_wide(u64.wrap(numerator), divisor)
 
-  prove nearest * divisor + remainder == top + half
   proof rounding_by_division(top, divisor, nearest, remainder, precision)
 
   if remainder == half {
@@ -74,7 +73,8 @@ fn without_zeros_below(magnitude: u64, exponent: Int, place: Int) -> Rounded {
 
   var trimmed = Trimmed { magnitude, room: place - exponent }
 
-  // There are at most 17, and these steps add up to any such count.
+  // There are at most 17, and these steps add up to any such count. After each, fewer zeros than
+  // its own count can still go.
   spec before_16 = trimmed
   trimmed.drop_zeros(16)
   proof dropping_halves(before_16, trimmed, 16, magnitude, place - exponent)

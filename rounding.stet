@@ -26,7 +26,6 @@ internal inline fn to_precision(exact: i128, exponent: Int, precision: Precision
 
   limit = power_of_ten(precision)
   if -limit < exact < limit {
-    proof paper.fitting_is_answer(exact, exponent, precision)
     return Rounded { coefficient: Int(exact), exponent, is_inexact: false }
   }
 
@@ -49,24 +48,19 @@ fn shorten(exact: i128, exponent: Int, precision: Precision) -> Rounded {
   spec kept = if exact < 0 { -magnitude } else { magnitude }
   proof if dropped > 18 {
     odd_cut_is_shorter(size(exact), magnitude, cut, 17 + precision)
-    pow10_grows(precision + 1, precision + 17)
     odd_cut_rounds_alike(exact, kept, cut, exponent + cut, precision)
   }
 
   unit = power_of_ten(min(dropped, 18))
   prove pow10(precision - 1) * unit <= magnitude < pow10(precision) * unit by {
     pow10_of_sum(precision - 1, min(dropped, 18))
-    pow10_of_sum(precision, min(dropped, 18))
   }
 
   prove magnitude < (1 << 60) * unit by { scaling_keeps_order(pow10(precision), 1 << 60, unit) }
   (quotient, remainder) = u64(magnitude >> 64).div_wide(u64.wrap(magnitude), u64(unit))
   prove quotient * unit + remainder == magnitude
-  prove quotient < 1 << 60 by { scaling_keeps_order(quotient, 1 << 60, unit) }
   nearest = half_to_even(Int(quotient), Int(remainder), unit >> 1)
   prove 2 * (unit >> 1) == unit
-  prove is_nearest(nearest, magnitude, unit)
-  prove (magnitude == nearest * unit) == (remainder == 0)
   proof paper.nearest_is_answer(
     figure(kept, exponent + cut),
     magnitude,
@@ -112,8 +106,6 @@ internal fn to_place(coefficient: Coefficient, exponent: Int, place: Int) -> Rou
 
   spec unit = pow10(place - exponent)
   if place - exponent > 18 {
-    proof pow10_grows(19, place - exponent)
-    proof paper.nearest_rounds(exact, size(coefficient), unit, place, 0)
     return Rounded { coefficient: 0, exponent: place, is_inexact: coefficient != 0 }
   }
 
@@ -137,11 +129,8 @@ pub inline fn drop_digits(magnitude: Magnitude, count: Length) -> (Int, Bool) {
   // A magnitude is under 2^60, so the estimate is short by less than a sixteenth.
   unit = power_of_ten(count)
   estimate = Int(u64(magnitude).mul_high(reciprocals[count]))
-  prove 0 <= magnitude - estimate * unit <= unit + unit / 16 and estimate < pow10(17) by {
-    cases count
-  }
+  prove 0 <= magnitude - estimate * unit <= unit + unit / 16 and estimate < pow10(17)
 
-  prove 2 * (unit >> 1) == unit
   remainder = magnitude - estimate * unit
   (half_to_even(estimate, remainder, unit >> 1), (remainder != 0) & (remainder != unit))
 }

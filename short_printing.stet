@@ -60,7 +60,6 @@ pub inline fn print(coefficient: Int, exponent: Int) -> Printed? {
   order = tables.orders[shape]
   var characters: [Ascii; 16] = [0; 16]
   for k in 0..16 { characters[k] = row[order[k] & 15] }
-  prove every k in 0..16 { characters[k] == row[order[k] & 15] }
   proof shuffle_prints(coefficient, -exponent, length, row, characters)
   Printed { characters, size: tables.sizes[shape] }
 }

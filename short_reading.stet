@@ -121,8 +121,9 @@ pub fn read_by_bytes(text: [u8]) -> (Int, Int)? {
   var coefficient = 0, digit_count = 0, point: Int? = none
   for at, byte in text {
     invariant 0 <= coefficient < pow10(digit_count) and 0 <= digit_count <= 18
-    invariant if point is some(before) { 0 <= before <= digit_count }
     invariant digit_count == at - Int(point is not none) and coefficient == spelled(text, at)
+
+    // What's been read is digits, with at most the one point.
     invariant is_plain(text[..at], point else at)
 
     if byte.is_digit() and digit_count < 18 {

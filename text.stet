@@ -18,8 +18,6 @@ pub inline fn Number.parse(text: Str) -> Number fails Problem {
   }
 
   (coefficient, exponent) = read_by_words(text) else return parse_any_form(text)
-  proof notation.plain_bytes(text)
-  proof notation.signed_plain_reads(text, coefficient, exponent)
   proof clear_of_edges(coefficient, exponent)
   Number { coefficient, exponent }
 }
@@ -34,9 +32,6 @@ fn parse_any_form(text: Str) -> Number fails Problem {
   }
 
   (digits, exponent) = scan(text)
-  proof if notation.read(text) is some(written) {
-    head_is_whole_or_long(digits, exponent, written, 1)
-  }
 
   Number.new(Int.of(digits) else fail :too_many_digits, exponent)
 }
@@ -76,7 +71,6 @@ fn scan(text: Str) -> (i128, Int) fails Problem {
   unsigned = text.bytes[Int(is_negative or text.starts_with("+"))..]
   (digits, exponent) =
     read_by_words(unsigned) else read_by_bytes(unsigned) else return scan_long(text)
-  proof notation.signed_plain_reads(text, digits, exponent)
   (if is_negative { -digits } else { digits }, exponent)
 }
 
@@ -95,15 +89,13 @@ fn scan_long(text: Str) -> (i128, Int) fails Problem {
 
   var magnitude = i128(0), exponent = written.scale()
   for run, digits in [written.whole, written.fraction] {
-    invariant is_head(magnitude, exponent - written.scale(), runs_before(written, run))
-
     for at, byte in digits.bytes {
       spec seen = runs_before(written, run) + digits.bytes[..at]
 
+      // The magnitude stands for all the digits so far.
       invariant is_head(magnitude, exponent - written.scale(), seen)
 
       proof head_grows(magnitude, exponent - written.scale(), seen, byte)
-      prove runs_before(written, run) + digits.bytes[..at + 1] == seen + [byte]
       if magnitude < wide_power_of_ten(max_precision + 1) {
         magnitude = magnitude * 10 + (byte - '0')
       } else {
@@ -126,8 +118,6 @@ inline fn split(text: Str) -> decimal.Written? {
         == some(figure(if written.is_negative { -magnitude } else { magnitude }, written.scale()))
   } else {
     notation.read(text) is none
-  } by {
-    unfold notation.read(text)
   }
 
   decimal.split(text)
@@ -190,13 +180,9 @@ fn add_with_point(edit out: Text, magnitude: Int, places: Int) {
   proved require 0 <= magnitude < pow10(18), 0 <= places <= 36
   claim out == old out + notation.with_point(magnitude, places)
 
-  if places == 0 {
-    proof notation.point_divides(magnitude, 0, magnitude, 0)
-    return out.add_int(magnitude)
-  }
+  if places == 0 { return out.add_int(magnitude) }
 
   unit = power_of_ten(min(places, max_precision))
-  proof pow10_grows(min(places, 18), places)
   proof notation.point_divides(magnitude, places, magnitude / unit, magnitude % unit)
   out.add_int(magnitude / unit)
   out.push('.')

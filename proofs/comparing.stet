@@ -32,8 +32,6 @@ pub proof fn against_padded(x: Exact, digits: Int, place: Int, zeros: Int) {
   against_at(x, digits, place, base)
   against_at(x, digits * pow10(zeros), place - zeros, base)
   pow10_of_sum(zeros, place - zeros - base)
-  prove digits * pow10(zeros) * x.denominator * pow10(place - zeros - base)
-    == digits * x.denominator * pow10(place - base)
 }
 
 // A value that's at most one figure is below any larger one.
@@ -46,16 +44,12 @@ pub proof fn against_larger(x: Exact, low: Int, low_place: Int, high: Int, high_
   }
 
   place = min(low_place, high_place)
-  small = low * pow10(low_place - place)
   large = high * pow10(high_place - place)
   prove pow10(low_place - place) == pow10(low_place - high_place)
   prove pow10(high_place - place) == pow10(high_place - low_place)
   against_padded(x, low, low_place, low_place - place)
   against_padded(x, high, high_place, high_place - place)
-  unfold x.against(small, place)
   unfold x.against(large, place)
-  scaling_keeps_order(small, large, x.denominator)
-  scaling_keeps_order(small * x.denominator, large * x.denominator, pow10(place - x.exponent))
 }
 
 // The same digits stand for more at a coarser place.
@@ -64,21 +58,6 @@ proof fn against_coarser(x: Exact, digits: Int, fine: Int, coarse: Int) {
   claim x.against(digits, fine) >= x.against(digits, coarse)
 
   against_larger(x, digits, fine, digits, coarse)
-}
-
-pub proof fn against_zero(x: Exact, place: Int) {
-  claim x.against(0, place) == Int(x.numerator != 0)
-
-  unfold x.against(0, place)
-}
-
-pub proof fn zero_against(x: Exact, digits: Int, place: Int) {
-  require x.numerator == 0, x.denominator > 0
-  claim x.against(digits, place) == order(0, digits)
-
-  unfold x.against(digits, place)
-  scaling_keeps_order(0, digits, x.denominator)
-  scaling_keeps_order(0, digits * x.denominator, pow10(place - x.exponent))
 }
 
 // The value's size is top / bottom * 10^place.
@@ -106,14 +85,9 @@ pub proof fn against_fraction(
   unit = x.denominator * pow10(place - x.exponent)
   against_at(x, digits, place - zeros, base)
   pow10_of_sum(max(x.exponent - place, 0), zeros)
-  prove pow10(x.exponent - base) == pow10(x.exponent - place) * pow10(zeros)
   prove pow10(place - zeros - base) == pow10(place - x.exponent)
-  prove x.against(digits, place - zeros) == order(own * pow10(zeros), digits * unit)
-  prove unit > 0
-  prove own * bottom == top * unit
   multiply_both_sides(own * bottom, top * unit, pow10(zeros))
   scaling_keeps_order(own * pow10(zeros), digits * unit, bottom)
-  scaling_keeps_order(top * pow10(zeros), digits * bottom, unit)
 }
 
 proof fn against_same_size(x: Exact, y: Exact, digits: Int, place: Int) {
@@ -124,6 +98,5 @@ proof fn against_same_size(x: Exact, y: Exact, digits: Int, place: Int) {
   finer = max(x.exponent - place, 0)
   against_padded(x, digits, place, zeros)
   against_padded(y, digits, place, zeros)
-  against_fraction(x, size(x.numerator), x.denominator, x.exponent, digits * pow10(zeros), finer)
   against_fraction(y, size(x.numerator), x.denominator, x.exponent, digits * pow10(zeros), finer)
 }

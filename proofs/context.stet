@@ -5,8 +5,6 @@ part of assay
 proof fn clear_of_edges(coefficient: Int, exponent: Int) {
   require size(coefficient) < pow10(18), -999 <= exponent <= 981
   claim paper.is_in_range(coefficient, exponent)
-
-  pow10_grows(18, 1000 - exponent)
 }
 
 // With the fine number cut down to its sign, the sum fits in 37 digits and rounds the same way.
@@ -37,27 +35,15 @@ proof fn far_sum_rounds_alike(
   pow10_of_sum(count, shift)
   pow10_grows(count + shift, 37)
   pow10_grows(19, shift)
-  scaling_keeps_order(size(coarse), pow10(count), pow10(shift))
-  scaling_keeps_order(1, size(coarse), pow10(shift))
   prove size(pow10(shift) * coarse) == head
   if shift < gap {
-    unit = pow10(gap - shift)
     long = coarse * pow10(gap) + fine
     pow10_of_sum(count - 1, shift)
-    scaling_keeps_order(pow10(count - 1), size(coarse), pow10(shift))
-    prove head >= pow10(36)
     pow10_of_sum(shift - 17, 17)
-    steps = size(coarse) * pow10(shift - 17)
-    prove head == steps * pow10(17)
     pow10_of_sum(shift, gap - shift)
-    prove size(coarse * pow10(gap)) == head * unit
-    prove unit >= 10
-    scaling_keeps_order(pow10(36), head, unit)
     pow10_grows(precision + 17, 35)
     prove (short < 0) == (coarse < 0) and (long < 0) == (coarse < 0)
-    prove paper.is_cut(short, long, gap - shift, 17) by {
-      cases fine == 0, (fine < 0) == (coarse < 0)
-    }
+    prove paper.is_cut(short, long, gap - shift, 17)
 
     paper.cut_rounds_alike(short, long, gap - shift, 17, exponent - shift, precision)
   }
@@ -79,11 +65,7 @@ proof fn padding_keeps_range(
   claim paper.is_in_range(padded, exponent - zeros)
 
   digits.padding(size(coefficient), count, count + zeros)
-  if count + zeros <= precision {
-    pow10_grows(count + zeros, precision)
-  } else {
-    pow10_grows(precision, count + zeros - 1)
-  }
+  if count + zeros <= precision { pow10_grows(count + zeros, precision) }
 
   paper.range_by_length(coefficient, exponent, count)
   paper.range_by_length(padded, exponent - zeros, count + zeros)
@@ -100,18 +82,11 @@ proof fn rounding_problems(number: Number, digits: Int, places: Int, precision: 
   claim paper.is_too_small(digits, -places) == (number.coefficient == 0 and places > 999)
 
   x = figure(number.coefficient, number.exponent)
-  paper.rounded_reaches(x, digits, -places, precision)
-  paper.rounded_reaches(x, digits, -places, 1000 + places)
   if places > 999 {
     zeros = places - 999
     least = pow10(zeros)
     paper.rounded_reaches(x, digits, -places, zeros)
-    if number.coefficient == 0 {
-      paper.zero_against(x, 10 * least - 5, -places - 1)
-    } else {
-      unfold x.against(1, -999)
-      scaling_keeps_order(1, pow10(number.exponent + 999), size(number.coefficient))
-      prove x.against(1, -999) >= 0
+    if number.coefficient == 0 {} else {
       paper.against_padded(x, 1, -999, zeros)
       paper.against_larger(x, 10 * least - 5, -places - 1, least, -places)
     }

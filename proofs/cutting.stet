@@ -35,11 +35,8 @@ proof fn cut_against(
   against_at(figure(long, exponent - count), digits, place, exponent - count)
   pow10_of_sum(place - exponent - grid, grid)
   pow10_of_sum(place - exponent, count)
-  prove digits * pow10(place - exponent) == mark
-  prove digits * pow10(place - exponent + count) == mark * pow10(count)
   prove whole * pow10(grid) <= size(short) < whole * pow10(grid) + pow10(grid)
   scaling_keeps_order(size(short), mark, pow10(count))
-  scaling_keeps_order(steps, whole, pow10(grid))
   scaling_keeps_order(mark, whole * pow10(grid), pow10(count))
   scaling_keeps_order(mark, whole * pow10(grid) + pow10(grid), pow10(count))
 }
@@ -48,7 +45,6 @@ proof fn cut_is_long(short: Int, grid: Int, exponent: Int, precision: Int) {
   require grid >= 0, precision >= 1, size(short) >= pow10(precision + grid)
   claim figure(short, exponent).against(pow10(precision), exponent + grid) >= 0
 
-  against_at(figure(short, exponent), pow10(precision), exponent + grid, exponent)
   pow10_of_sum(precision, grid)
 }
 
@@ -73,13 +69,10 @@ proof fn cut_answer(
   n = size(digits)
   least = pow10(precision - 1)
   limit = pow10(precision)
-  prove limit == 10 * least
   cut_is_long(short, grid, exponent, precision)
   against_larger(x, n, place, limit, place)
   against_larger(x, 10 * n + 5, place - 1, limit, place)
-  prove x.against(limit, place) < 0
   if place <= exponent + grid { against_coarser(x, limit, place, exponent + grid) }
-  prove place > exponent + grid
   cut_against(short, long, count, grid, exponent, n, place)
   cut_against(short, long, count, grid, exponent, 10 * n - 5, place - 1)
   cut_against(short, long, count, grid, exponent, 10 * n + 5, place - 1)

@@ -41,14 +41,10 @@ pub proof fn nearest_is_answer(
   claim x.equals(digits, place + Int(has_carried)) == (top == nearest * bottom)
 
   least = pow10(precision - 1)
-  scaling_keeps_order(nearest, least, bottom)
-  scaling_keeps_order(nearest, pow10(precision), bottom)
-  prove pow10(precision) == 10 * least
   if has_carried {
     against_fraction(x, top, bottom, place, 10 * least, 0)
     against_padded(x, least, place + 1, 1)
     against_fraction(x, top, bottom, place, 10 * least - 5, 0)
-    against_fraction(x, top, bottom, place, 10 * least + 5, 0)
     against_fraction(x, top, bottom, place, 100 * least - 5, 1)
   } else {
     nearest_rounds(x, top, bottom, place, digits)
@@ -67,9 +63,6 @@ proof fn same_size(x: Exact, y: Exact, digits: Int, place: Int, precision: Int) 
   claim x.against(100 * least - 5, place - 2) == y.against(100 * least - 5, place - 2)
 
   against_same_size(x, y, digits, place)
-  against_same_size(x, y, 10 * digits - 5, place - 1)
-  against_same_size(x, y, 10 * digits + 5, place - 1)
-  against_same_size(x, y, 100 * least - 5, place - 2)
 }
 
 // Changing a value's sign changes only its answer's sign.
@@ -82,7 +75,6 @@ pub proof fn negated_answer(x: Exact, digits: Int, place: Int, precision: Int) {
   claim (digits < 0) == (x.numerator < 0)
 
   answer_range(x, digits, place, precision)
-  same_size(x, Exact { ..x, numerator: -x.numerator }, size(digits), place, precision)
 }
 
 // A figure that already fills the precision has the same answer with zeros added.
@@ -116,15 +108,6 @@ pub proof fn padded_answer(
   }
 }
 
-// A figure that fits the precision is its own answer.
-pub proof fn fitting_is_answer(digits: Int, place: Int, precision: Int) {
-  require size(digits) < pow10(precision)
-  claim figure(digits, place).equals(digits, place)
-  claim figure(digits, place).has_answer(digits, place, precision)
-
-  unfold figure(digits, place).against(size(digits), place)
-}
-
 // Rounding a figure to a finer place only adds zeros.
 pub proof fn padded_rounds(digits: Int, exponent: Int, place: Int) {
   require place <= exponent
@@ -134,6 +117,5 @@ pub proof fn padded_rounds(digits: Int, exponent: Int, place: Int) {
   claim figure(digits, exponent).equals(padded, place)
 
   zeros = pow10(exponent - place)
-  scaling_keeps_order(digits, 0, zeros)
   nearest_rounds(figure(digits, exponent), size(digits * zeros), 1, place, digits * zeros)
 }

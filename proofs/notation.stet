@@ -36,39 +36,5 @@ proof fn spelled_is_value(text: [u8], point: Int, count: Int) {
   claim spelled(text, count)
     == value_of_digits(text[..min(point, count)] + text[min(point + 1, count)..count], 10)
 
-  if count > 0 {
-    spelled_is_value(text, point, count - 1)
-    before = text[..min(point, count - 1)] + text[min(point + 1, count - 1)..count - 1]
-    after = text[..min(point, count)] + text[min(point + 1, count)..count]
-    if count - 1 == point {
-      prove after == before
-    } else {
-      prove after == before + [text[count - 1]]
-      value_of_one_more(before, text[count - 1])
-    }
-  }
-}
-
-pub proof fn value_of_one_more(digits: [u8], byte: u8) {
-  require '0' <= byte <= '9'
-  claim value_of_digits(digits + [byte], 10) == 10 * value_of_digits(digits, 10) + byte - '0'
-}
-
-// Text that's plain after any sign has no exponent.
-pub proof fn signed_plain_reads(text: [u8], magnitude: Int, place: Int) {
-  require read_plain(unsigned(text)) == some((magnitude, place))
-  claim read(text)
-    == some(figure(if text.starts_with("-") { -magnitude } else { magnitude }, place))
-
-  rest = unsigned(text)
-  plain_bytes(rest)
-  prove rest.find_or_end('e') == rest.size and rest.find_or_end('E') == rest.size
-  prove rest[..rest.size] == rest
-  unfold read(text)
-}
-
-pub proof fn plain_bytes(text: [u8]) {
-  require read_plain(text) is not none
-  claim text.size > 0 and every byte in text { byte == '.' or '0' <= byte <= '9' }
-  claim not text.starts_with("-") and unsigned(text) == text
+  if count > 0 { spelled_is_value(text, point, count - 1) }
 }

@@ -2,11 +2,6 @@
 
 part of products
 
-proof fn product_size(a: Coefficient, b: Coefficient) {
-  claim size(a * b) == size(a) * size(b) and size(a * b) < pow10(37)
-  claim a * b == if (a < 0) != (b < 0) { -size(a) * size(b) } else { size(a) * size(b) }
-}
-
 // The estimate of a * padded / unit is at most a third too high, and less than 4/3 too low. For an
 // `a` of 18 digits, it's at most a twentieth too high.
 proof fn estimate_is_close(a: Int, padded: Int, fraction: Int, estimate: Int) {
@@ -20,7 +15,6 @@ proof fn estimate_is_close(a: Int, padded: Int, fraction: Int, estimate: Int) {
   error = fraction * unit - (padded << 64)
   scaling_keeps_order(100 * error, 56 * unit, a)
   scaling_keeps_order(-56 * unit, 100 * error, a)
-  prove a * error == a * fraction * unit - a * padded * (1 << 64)
 }
 
 proof fn low_bits_suffice(a: u64, b: u64, estimate: u64) {
@@ -33,7 +27,7 @@ proof fn change_of_units(a: Int, b: Int, length: Length, exponent: Int, precisio
   claim figure(a * b, exponent).has_answer(a, exponent + length - 1, precision)
   claim figure(a * b, exponent).equals(a, exponent + length - 1)
 
-  prove b == pow10(length - 1) by { cases length }
+  prove b == pow10(length - 1)
 
   paper.nearest_is_answer(figure(a * b, exponent), a, 1, exponent + length - 1, a, precision)
 }
@@ -47,10 +41,5 @@ proof fn scaled_product(a: Int, b: Int, length: Length, is_short: Bool, exponent
   claim figure(a * b, exponent).has_size(top, unit, exponent + length - Int(is_short))
   claim a * b > 0 and (not is_short or top >= a * unit)
 
-  shift = length - Int(is_short)
-  scaling_keeps_order(pow10(17), b * pow10(18 - length), a)
   pow10_of_sum(18 - length, length)
-  prove pow10(length) == pow10(shift) * if is_short { 10 } else { 1 }
-  multiply_both_sides(pow10(18 - length) * pow10(length), unit, a * b)
-  prove top * pow10(shift) == a * b * unit by { cases is_short }
 }

@@ -15,22 +15,6 @@ proof fn balancing(a: Magnitude, b: Magnitude, gap: Int) {
   widths_bound_ratio(a, b)
   widths_bound_ratio(b, a)
   balance_entry(wider)
-  balance_closes_gap(
-    a,
-    b,
-    pow2(wider),
-    pow2(-wider),
-    balances.dividend_scales[gap],
-    balances.divisor_scales[gap],
-  )
-  balance_closes_gap(
-    b,
-    a,
-    pow2(-wider),
-    pow2(wider),
-    balances.divisor_scales[gap],
-    balances.dividend_scales[gap],
-  )
 }
 
 // a / b is less than twice what their widths in bits suggest.
@@ -43,13 +27,10 @@ proof fn widths_bound_ratio(a: Magnitude, b: Magnitude) {
   a_width = 64 - a.leading_zeros()
   b_width = 64 - b.leading_zeros()
   within_width(a)
-  within_width(b)
   gap = a_width - b_width
-  scaling_keeps_order(a, pow2(a_width), pow2(-gap))
   scaling_keeps_order(pow2(b_width - 1), b, pow2(gap))
   pow2_of_sum(a_width, max(-gap, 0))
   pow2_of_sum(b_width - 1, max(gap, 0))
-  prove pow2(max(a_width, b_width)) == 2 * pow2(max(a_width, b_width) - 1)
 }
 
 proof fn within_width(n: Magnitude) {
@@ -66,18 +47,9 @@ proof fn balance_entry(wider: Int) {
   spec exponent = balances.exponents[wider + 63]
   spec up = balances.dividend_scales[wider + 63]
   spec down = balances.divisor_scales[wider + 63]
-  claim up == pow10(-exponent) and down == pow10(exponent) by { cases wider }
-  claim 2 * pow2(wider) * up <= 7 * pow2(-wider) * down by { cases wider }
-  claim 2 * pow2(-wider) * down <= 7 * pow2(wider) * up by { cases wider }
-}
-
-proof fn balance_closes_gap(a: Int, b: Int, over: Int, under: Int, up: Int, down: Int) {
-  require b > 0, under > 0, up > 0, a * under < 2 * b * over, 2 * over * up <= 7 * under * down
-  claim a * up < 7 * (b * down)
-
-  scaling_keeps_order(a * under, 2 * b * over, up)
-  scaling_keeps_order(2 * over * up, 7 * under * down, b)
-  scaling_keeps_order(a * up, 7 * (b * down), under)
+  claim up == pow10(-exponent) and down == pow10(exponent)
+  claim 2 * pow2(wider) * up <= 7 * pow2(-wider) * down
+  claim 2 * pow2(-wider) * down <= 7 * pow2(wider) * up
 }
 
 // Scaled by the limit, or by a tenth of it, the balanced quotient has `precision` whole digits.
@@ -98,17 +70,13 @@ proof fn scaled_quotient(
 
   count = precision - Int(dividend >= divisor)
   prove pow10(precision) == 10 * pow10(precision - 1)
-  scaling_keeps_order(dividend, divisor, pow10(precision - 1))
-  scaling_keeps_order(dividend, 10 * divisor, pow10(precision - 1))
-  scaling_keeps_order(10 * dividend, divisor, pow10(precision - 1))
 
   left = pow10(shift) * pow10(count - shift)
   right = pow10(-shift) * pow10(count) * pow10(shift - count)
   pow10_of_sum(max(shift, 0), max(count - shift, 0))
   pow10_of_sum(max(-shift, 0), count)
   pow10_of_sum(count, max(shift - count, 0))
-  prove left == right by { cases shift < 0, shift < count }
-  multiply_both_sides(left, right, exact.numerator * exact.denominator)
+  prove left == right
 }
 
 // What the one division says about top / divisor.
@@ -130,8 +98,6 @@ proof fn rounding_by_division(
   claim if remainder == divisor / 2 { top == quotient * divisor and quotient < pow10(precision) }
 
   scaling_keeps_order(quotient, pow10(precision - 1), divisor)
-  scaling_keeps_order(quotient, pow10(precision), divisor)
-  cases quotient % 2 == 0, remainder == 0
 }
 
 // The result is magnitude * 10^exponent, without the trailing zeros that are below `place`.
@@ -157,8 +123,6 @@ proof fn trimmed_is_answer(
   claim trimmed.answers(exact, precision)
 
   zeros = trimmed.exponent - place
-  scaling_keeps_order(trimmed.coefficient, 0, pow10(zeros))
-  scaling_keeps_order(1, pow10(zeros), trimmed.coefficient)
   paper.against_fraction(exact, top, divisor, place, quotient, 0)
   paper.against_padded(exact, trimmed.coefficient, trimmed.exponent, zeros)
 }
@@ -191,12 +155,9 @@ proof fn dropping_halves(before: Trimmed, after: Trimmed, count: Int, magnitude:
   if before.can_drop(count) {
     unit = pow10(count)
     pow10_of_sum(room - before.room, count)
-    multiply_both_sides(after.magnitude * unit, before.magnitude, pow10(room - before.room))
-    scaling_keeps_order(1, unit, after.magnitude)
     if after.magnitude % unit == 0 {
       pow10_of_sum(count, count)
       multiply_both_sides(after.magnitude / unit * unit, after.magnitude, unit)
-      division_is_unique(before.magnitude, pow10(2 * count), after.magnitude / unit, 0)
     }
   }
 }
@@ -217,20 +178,18 @@ proof fn inverse_divides(n: u64, count: Int) {
   inverse_entry(count)
   rotation(wrapped, count)
   multiplying_back(n, inverses[count], u64(fives))
-  prove wrapped * fives % (1 << 64) == n
   if rotated <= u64.max_value() / pow10(count) {
-    prove wrapped == rotated * twos
-    prove rotated * pow10(count) < 1 << 64 by { cases count }
+    prove rotated * pow10(count) < 1 << 64
     prove wrapped * fives == rotated * pow10(count)
     division_is_unique(n, pow10(count), rotated, 0)
   }
 
   if n % pow10(count) == 0 {
     whole = n / pow10(count)
-    prove n == whole * twos * fives and whole * twos <= n by { cases count }
+    prove n == whole * twos * fives and whole * twos <= n
     multiplying_back(u64(whole * twos), u64(fives), inverses[count])
     prove wrapped == whole * twos
-    prove rotated == whole and whole <= u64.max_value() / pow10(count) by { cases count }
+    prove rotated == whole and whole <= u64.max_value() / pow10(count)
   }
 }
 
@@ -238,9 +197,9 @@ proof fn inverse_entry(count: Int) {
   require 1 <= count <= 16
 
   spec fives = pow10(count) / pow2(count)
-  claim 0 < fives < 1 << 60 and fives * pow2(count) == pow10(count) by { cases count }
-  claim inverses[count] * fives % (1 << 64) == 1 by { cases count }
-  claim u64.max_value() / pow10(count) < pow2(64 - count) by { cases count }
+  claim 0 < fives < 1 << 60 and fives * pow2(count) == pow10(count)
+  claim inverses[count] * fives % (1 << 64) == 1
+  claim u64.max_value() / pow10(count) < pow2(64 - count)
 }
 
 // A rotation is a division, unless it moves a bit to the top.
@@ -258,12 +217,4 @@ proof fn rotation(n: u64, count: Int) {
 proof fn multiplying_back(n: u64, factor: u64, inverse: u64) {
   require factor * inverse % (1 << 64) == 1
   claim (n *% factor) * inverse % (1 << 64) == n
-
-  word = 1 << 64
-  first = n * factor / word
-  second = factor * inverse / word
-  prove n *% factor == n * factor - first * word
-  multiply_both_sides(factor * inverse, second * word + 1, n)
-  multiply_both_sides(n *% factor, n * factor - first * word, inverse)
-  division_is_unique((n *% factor) * inverse, word, n * second - first * inverse, n)
 }

@@ -40,8 +40,6 @@ pub proof fn answer_reaches(
   if count > precision { pow10_grows(precision, count - 1) }
   if count < precision { pow10_grows(count, precision - 1) }
   prove count <= precision
-  prove pow10(precision + 1) == 10 * pow10(precision)
-    and pow10(precision) == 10 * pow10(precision - 1)
 
   if x.equals(digits, place) {
     if place + count > limit {
@@ -54,18 +52,14 @@ pub proof fn answer_reaches(
       zeros = precision + 1 - count
       against_padded(x, n, place, zeros)
       pow10_of_sum(count, zeros)
-      scaling_keeps_order(n, pow10(count), pow10(zeros))
-      prove pow10(zeros) >= 10
       against_larger(x, n * pow10(zeros), place - zeros, nines, place - zeros)
       against_coarser(x, nines, place - zeros, edge)
     }
   } else {
-    prove count == precision
     if place + count > limit {
       against_coarser(x, nines, edge, place - 2)
       if n > pow10(precision - 1) { against_larger(x, nines, place - 2, 10 * n - 5, place - 1) }
     } else {
-      prove pow10(precision) % 2 == 0
       against_larger(x, 10 * n + 5, place - 1, nines, place - 1)
       against_coarser(x, nines, place - 1, edge)
     }
@@ -80,12 +74,7 @@ pub proof fn answer_range(x: Exact, digits: Int, place: Int, precision: Int) {
   claim x.overflows(precision) == (digits != 0 and is_too_large(digits, place))
   claim x.underflows(precision) == (digits != 0 and is_too_small(digits, place))
 
-  against_zero(x, place)
-  if x.numerator == 0 {
-    zero_against(x, size(digits), place)
-    zero_against(x, 10 * size(digits) - 5, place - 1)
-    zero_against(x, 10 * pow10(precision) - 5, 999 - precision)
-  } else {
+  if x.numerator == 0 {} else {
     count = length(size(digits))
     range_by_length(digits, place, count)
     answer_reaches(x, digits, place, precision, count, 1000)
@@ -99,10 +88,7 @@ pub proof fn rounded_reaches(x: Exact, digits: Int, place: Int, count: Int) {
   claim x.reaches(place + count, count) == (size(digits) >= pow10(count))
 
   nines = 10 * pow10(count) - 5
-  prove pow10(count) % 2 == 0
-  if size(digits) >= pow10(count) {
-    against_larger(x, nines, place - 1, 10 * size(digits) - 5, place - 1)
-  } else {
+  if size(digits) >= pow10(count) {} else {
     against_larger(x, 10 * size(digits) + 5, place - 1, nines, place - 1)
   }
 }
@@ -110,7 +96,4 @@ pub proof fn rounded_reaches(x: Exact, digits: Int, place: Int, count: Int) {
 pub proof fn length_is(n: Int, count: Int) {
   require n >= 0, count >= 1, pow10(count - 1) <= max(n, 1) < pow10(count)
   claim length(n) == count
-
-  if length(n) < count { pow10_grows(length(n), count - 1) }
-  if length(n) > count { pow10_grows(count, length(n) - 1) }
 }

@@ -6,9 +6,6 @@ proof fn shortening_fits(magnitude: Int, dropped: Int, precision: Int) {
   require precision >= 1, pow10(precision) <= magnitude < pow10(37)
   require digits.has_digits(magnitude, dropped + precision)
   claim 1 <= dropped <= 37 - precision
-
-  if dropped < 1 { pow10_grows(dropped + precision, precision) }
-  if dropped + precision > 37 { pow10_grows(37, dropped + precision - 1) }
 }
 
 // `short` is long / unit, made odd unless that left nothing over.
@@ -21,14 +18,7 @@ proof fn odd_cut_is_shorter(long: Int, short: Int, count: Int, first: Int) {
   require pow10(first + count) <= long < pow10(first + count + 1)
   claim pow10(first) <= short < pow10(first + 1)
 
-  unit = pow10(count)
   pow10_of_sum(first, count)
-  pow10_of_sum(first + 1, count)
-  scaling_keeps_order(short, pow10(first), unit)
-  scaling_keeps_order(short + 1, pow10(first), unit)
-  scaling_keeps_order(short, pow10(first + 1), unit)
-  scaling_keeps_order(short - 1, pow10(first + 1), unit)
-  prove pow10(first + 1) % 2 == 0
 }
 
 // An odd digit can stand for those that were cut, if it has another between it and the precision.
@@ -43,9 +33,5 @@ pub proof fn odd_cut_rounds_alike(
   require (short < 0) == (long < 0), is_cut_to_odd(size(short), size(long), pow10(count))
   claim paper.rounds_alike(figure(short, exponent), figure(long, exponent - count), precision)
 
-  n = size(short)
-  scaling_keeps_order(n / 10 * 10, n - 1, pow10(count))
-  scaling_keeps_order(n / 10 * 10 + 10, n + 1, pow10(count))
-  prove paper.is_cut(short, long, count, 1)
   paper.cut_rounds_alike(short, long, count, 1, exponent, precision)
 }

@@ -11,8 +11,6 @@ proof fn triple_is_digits(n: Int) {
     and tables.triples[n][1] == '0' + n / 10 % 10
     and tables.triples[n][2] == '0' + n % 10
     and tables.triples[n][3] == '.'
-
-  unfold last_digits(n, 3) 4
 }
 
 proof fn twelve_digits(n: Int) {
@@ -49,11 +47,9 @@ proof fn order_of_shape(places: Int, length: Int, k: Int) {
 
   require 0 <= places < 12, 1 <= length <= 12, 0 <= k < count + Int(places > 0)
 
-  claim tables.sizes[shape] == count + Int(places > 0) by { cases places, length }
+  claim tables.sizes[shape] == count + Int(places > 0)
   claim tables.orders[shape][k]
-      == if k == point { point_lane } else { lane_of(12 - count + k - Int(k > point)) } by {
-    cases places, length
-  }
+    == if k == point { point_lane } else { lane_of(12 - count + k - Int(k > point)) }
 }
 
 proof fn shuffle_prints(
@@ -75,19 +71,9 @@ proof fn shuffle_prints(
   count = max(length, places + 1)
   text = notation.with_point(n, places)
   order_of_shape(places, length, 0)
-  pow10_grows(length, count)
   notation.digits_join(0, 12 - count, n, count)
-  prove every i in 0..count {
-    last_digits(n, count)[i] == last_digits(n, 12)[12 - count + i]
-  }
 
   prove every k in 0..text.size { characters[k] == text[k] } by {
     order_of_shape(places, length, k)
-    if k != count - places {
-      digit = 12 - count + k - Int(k > count - places)
-      prove 0 <= lane_of(digit) < 16
-      prove characters[k] == row[lane_of(digit)]
-      prove characters[k] == last_digits(n, 12)[digit]
-    }
   }
 }

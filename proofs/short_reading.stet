@@ -58,7 +58,7 @@ proof fn gap_closes(tail: u64, digits: u64, closed: u64, point: Int) {
   before = digits & tables.before_point[point]
   after = digits & ~u64(tables.before_point[point])
   prove digits == before + after
-  prove after + before * 256 == after | (before << 8) by { cases point }
+  prove after + before * 256 == after | (before << 8)
   prove closed == after | (before << 8)
 }
 
@@ -70,11 +70,9 @@ proof fn words_spell(text: [u8], head: u32, tail: u64, closed: u64, point: Int) 
   claim is_plain(text, text.size - 8 + point)
   claim every k in 0..8 { lane(closed, k) <= 9 }
   claim spelled(text, text.size)
-      == four_lanes(head, 0) * tables.head_unit[point]
-        + 10_000 * four_lanes(closed, 0)
-        + four_lanes(closed, 4) by {
-    cases point
-  }
+    == four_lanes(head, 0) * tables.head_unit[point]
+      + 10_000 * four_lanes(closed, 0)
+      + four_lanes(closed, 4)
 
   prove every k in 0..4 { from_end(text, 12 - k) == lane(head, k) + '0' }
   prove every k in 0..8 {

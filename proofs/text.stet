@@ -40,10 +40,6 @@ proof fn head_grows(magnitude: Int, count: Int, digits: [u8], byte: u8) {
   } else {
     is_head(magnitude + Int(byte != '0' and magnitude % 2 == 0), count + 1, digits + [byte])
   }
-
-  notation.value_of_one_more(digits, byte)
-  prove pow10(count + 1) == 10 * pow10(count)
-  cases count == 0, magnitude % 2 == 0, byte == '0'
 }
 
 // Unless the head is all that was written, that's too long for a Number, and the two round alike.
@@ -56,8 +52,6 @@ proof fn head_is_whole_or_long(digits: Int, exponent: Int, written: Exact, preci
 
   count = exponent - written.exponent
   if count > 0 {
-    scaling_keeps_order(1, pow10(count), size(digits) - 1)
-    pow10_grows(precision + 1, 19)
     rounding.odd_cut_rounds_alike(written.numerator, digits, count, exponent, precision)
   }
 }
