@@ -69,17 +69,25 @@ A Number is two machine words, and the package's tables take about 12 KB. These 
 The quickest cases are numbers that aren't negative, text of 4 to 12 characters with up to seven places, printed numbers of up to 12 digits, and sums that need no rounding. In a chain of products, put the running result first and the factor second.
 
 ## What's proved, and what's tested
-Proved:
+Proved, for every input and on both the quick and the general paths:
+- **Answers.** `add`, `subtract`, `multiply`, `divide` and `context.parse` give the true value rounded once to the precision, with a tie going to the even digit, and with the zeros that are described above. No figure that fits the precision is nearer.
+- **`round`** gives the nearest figure that has exactly the places asked for, and the even one in a tie. It fits the precision too.
+- **The flag** starts down, and goes up exactly when an answer differs from the true value. Only `clear_inexact` lowers it, and a call that fails doesn't change it.
+- **`compare`** orders any two numbers by their true values.
+- **Reading.** `Number.parse` and `Number.new` keep exactly the digits and places that they're given. Both parses report `malformed` for all text that isn't a number, and for no other.
+- **Printing.** Interpolation and `print_to` write the same text, and `Number.parse` reads it back with the same digits and trailing zeros.
+- **Errors.** A call fails exactly when its answer is out of range, has too many digits, or has a zero divisor or malformed text, and it names that problem. Every Number is in range.
+- **No crashes.** Arithmetic, comparing, reading, printing and `Number.new` always finish, and never panic. So the estimates in `multiply` and `round` are always close enough.
 - Adding, subtracting, multiplying, dividing, rounding and comparing never allocate, in a native build.
-- Of a Context's calls, only `clear_inexact` lowers the flag, and one that fails doesn't change it.
-- `divide` reports division by zero exactly when the divisor is zero.
-- Adding two numbers with the same exponent, from -900 to 900, gives their exact sum with the same places and leaves the flag alone, if the precision has room for it.
-- What `round` returns has exactly the places that were asked for.
-- Given a quotient and a remainder, the step that rounds for `add`, `subtract`, `multiply`, `round` and `context.parse` picks the nearest whole number, and the even one in a tie. That the remainder is small enough for this is checked on every call. Finding those two, and making a result from the step's answer, are only tested. So is all of `divide`'s rounding, which doesn't use that step.
 
-Tested:
-- Each operation's result, zeros, flag and errors match a slow longhand version that uses big integers (longhand.tests), on inputs that favor ties, carries and the edges of the range. The five arithmetic operations also match Python's decimal module on 300,000 cases, allowing for the choices above.
-- Printing, and reading text that has no exponent, match plain versions at every length and position of the point. Printed numbers read back the same, and malformed text is refused.
-- Both benchmarks give the figures that Python's decimal module gave, and bench/main.stet does so within ten seconds.
+Where the proofs stop:
+- They rest on our own definitions of a right answer (paper.stet) and of a written number (notation.stet). proved.stet shows that the first allows only one figure, the nearest. That both mean what a technician would is only tested.
+- The definition of reading takes an exponent beyond ±2^56 as that limit. No text is long enough for that to matter, but this isn't proved.
+- They trust the compiler and std, and don't cover running out of memory while printing.
+- Your precision is checked at run time, so `Context.new(0)` panics.
+- The build keeps some run-time guards that the proofs show can't fail, and Stet lists those as unproved in a program that imports the package. `stet prove deps` proves the claims there.
 
-The arithmetic's own integer overflows and table lookups are checked at run time wherever they aren't proved safe.
+Only tested:
+- Each operation's result, zeros, flag and errors match a slow longhand version that uses big integers (longhand.tests), on inputs that favor ties, carries and the edges of the range. The five arithmetic operations, `compare` and `context.parse` also match Python's decimal module on 420,000 cases, allowing for the choices above.
+- Reading and printing match plain versions at every length and position of the point, and on short texts of signs, points, digits and e's.
+- Speed. Both benchmarks give the figures that Python's decimal module gave, and bench/main.stet does so within ten seconds.
