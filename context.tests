@@ -125,6 +125,15 @@ test "an exact quotient has the zeros that long division writes" {
   expect work(2, "6 / 0.02") == "3.0e2"
 }
 
+test "a quotient isn't written out with zeros if its dividend stops short of the units" {
+  expect work(18, "6e6 / 0.02") == "3e8"
+  expect work(18, "1.2e3 / 0.1") == "1.2e4"
+  expect work(18, "-5e2 / 0.001") == "-5e5"
+  expect work(18, "6.00e6 / 0.02") == "3.00e8"
+  expect work(18, "1e1 / 0.004") == "2.5e3"
+  expect work(18, "0e3 / 0.01") == "0e5"
+}
+
 test "an inexact quotient fills the precision" {
   expect work(5, "2 / 3") == "0.66667 inexact"
   expect work(18, "-1 / -3") == "0.333333333333333333 inexact"
