@@ -274,6 +274,25 @@ test "dividing an exact product by a factor gives the other factor back" (a: i32
   expect not context.is_inexact
 }
 
+test "dividing back gives the same figure, or that figure written out" (a: i32, b: i16) {
+  for mass_place in -6..=6 {
+    for factor_place in -6..=6 {
+      var context = Context.new(18)
+      mass = Number.new(a, mass_place)
+      factor = Number.new(b, factor_place)
+      product = context.multiply(mass, factor)
+      if b == 0 { continue }
+
+      quotient = context.divide(product, factor)
+      if product.exponent > 0 or mass.exponent <= 0 {
+        expect quotient == mass
+      } else {
+        expect quotient == Number.new(a * 10.pow(mass_place), 0)
+      }
+    }
+  }
+}
+
 test "rounding to a place agrees with longhand" (seed: u64) {
   var rng = random.new(seed)
   for _ in 0..100 {

@@ -1,6 +1,6 @@
 // Laws that no one function's claims can state.
 
-import ./assay { Number }
+import ./assay { Context, Number, Precision }
 import ./notation
 import ./paper { Exact, size }
 
@@ -11,6 +11,48 @@ pub proof fn printed_reads_back(number: Number) {
   count = paper.length(size(number.coefficient))
   paper.range_by_length(number.coefficient, number.exponent, count)
   notation.written_reads_back(number.coefficient, number.exponent)
+}
+
+// Dividing a product by one factor gives back the other, with no zero made up or lost. That checks
+// what `paper.quotient` says of zeros. It leaves out 6 / 0.02, which is 300 and not 3e2.
+internal fn other_factor(
+  product: Number,
+  factor: Number,
+  other: Number,
+  precision: Precision,
+) -> Number {
+  proved require factor.coefficient != 0, size(other.coefficient) < pow10(precision)
+  proved require product.coefficient == factor.coefficient * other.coefficient
+  proved require product.exponent == factor.exponent + other.exponent
+  proved require product.exponent > 0 or other.exponent <= 0
+  claim succeeds and result == other
+
+  spec x =
+    paper.quotient(product.coefficient, product.exponent, factor.coefficient, factor.exponent)
+  proof paper.against_at(x, size(other.coefficient), other.exponent, other.exponent)
+  prove x.has_answer(other.coefficient, other.exponent, precision)
+  proof paper.answer_range(x, other.coefficient, other.exponent, precision)
+  proof paper.range_by_length(
+    other.coefficient,
+    other.exponent,
+    paper.length(size(other.coefficient)),
+  )
+
+  var context = Context.new(precision)
+  quotient = context.divide(product, factor)
+  proof if other.coefficient != 0 {
+    if quotient.exponent <= other.exponent {
+      only_one_answer(
+        x, quotient.coefficient, quotient.exponent, other.coefficient, other.exponent, precision,
+      )
+    } else {
+      only_one_answer(
+        x, other.coefficient, other.exponent, quotient.coefficient, quotient.exponent, precision,
+      )
+    }
+  }
+
+  quotient
 }
 
 // How far a figure is from the true value, in units of 10^base / denominator.
