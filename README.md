@@ -53,7 +53,7 @@ A call that fails leaves the flag alone, and gives a `Problem`:
 As far as the precision allows:
 - A sum or a difference has the places of its finer operand: 12 + 0.000 is 12.000.
 - A product has the places of both: 2.50 × 1.20 is 3.0000.
-- An exact quotient has the dividend's places less the divisor's, or more if it needs them: 2.40 / 2 is 1.20, and 1 / 4 is 0.25. It's written out to the units, so 6 / 0.02 is 300, unless the dividend stops short of them, as 6e6 does.
+- An exact quotient has the dividend's places less the divisor's, or more if it needs them: 2.40 / 2 is 1.20, and 1 / 4 is 0.25. It's written out to the units, so 6 / 0.02 is 300, unless the dividend stops short of them: 6e6 / 0.02 is 3e8.
 
 A number that stops short of the units prints with an exponent, so 1250 rounded to hundreds is `1.2e3`. So does one that's smaller than 1e-18. There's no negative zero, infinity or NaN.
 

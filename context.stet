@@ -195,7 +195,8 @@ inline fn divide_magnitudes(a: Number, b: Number, precision: Precision) -> Round
 // Long division runs to the dividend's places less the divisor's, and at least to the units, unless
 // the dividend itself stops short of them.
 inline fn written_to(a: Number, b: Number) -> Int {
-  min(a.exponent - b.exponent, max(a.exponent, 0))
+  exponent = a.exponent - b.exponent
+  if a.exponent > 0 { exponent } else { min(exponent, 0) }
 }
 
 // Returns the number with exactly that many places after the point, rounding it or adding zeros.

@@ -79,7 +79,7 @@ pub fn divide(a: Figure, b: Figure, precision: Int) -> Answer {
   if b.digits.is_zero() { return :division_by_zero }
 
   var exponent = a.exponent - b.exponent
-  if exponent > 0 and exponent > a.exponent { exponent = max(a.exponent, 0) }
+  if exponent > 0 and a.exponent <= 0 { exponent = 0 }
 
   loop {
     dividend = a.down_to(exponent + b.exponent)

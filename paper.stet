@@ -30,7 +30,7 @@ pub spec fn quotient(a: Int, a_place: Int, b: Int, b_place: Int) -> Exact {
     numerator: if b < 0 { -a } else { a },
     denominator: size(b),
     exponent: a_place - b_place,
-    written_to: min(a_place - b_place, max(a_place, 0)),
+    written_to: if a_place > 0 { a_place - b_place } else { min(a_place - b_place, 0) },
   }
 }
 

@@ -47,12 +47,9 @@ def expected(precision, operation, a, b):
         number = getattr(context, operation)(a, b)
 
     # Python writes 6 / 0.02 as 3E+2, where we write it out to 300.
-    if operation == "divide":
-        place = max(exponent_of(a), 0)
-        if exponent_of(a) - exponent_of(b) > place < exponent_of(number):
-            if number != 0:
-                place = max(place, number.adjusted() - precision + 1)
-            number = number.quantize(Decimal(1).scaleb(place))
+    if operation == "divide" and exponent_of(a) <= 0 < exponent_of(number):
+        place = 0 if number == 0 else max(0, number.adjusted() - precision + 1)
+        number = number.quantize(Decimal(1).scaleb(place))
 
     if number == 0 and operation != "round":
         number = Decimal(0).scaleb(max(-999, min(exponent_of(number), 999)))
