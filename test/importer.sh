@@ -1,5 +1,6 @@
 #!/bin/sh
-# A program that says `must not panic` has to be able to multiply.
+# A program that says `must not panic` has to be able to make every public call. Stet checks that
+# in the program, where a call's own `claim never panics` may not be enough.
 set -e
 
 package=$PWD
@@ -11,16 +12,32 @@ stet new . tool empty
 stet add "$package" lab/assay
 
 cat > src/main.stet <<'END'
-import lab/assay { Context, Number }
+import lab/assay { Context, Number, Precision }
 
 must not panic
 
+fn work(text: Str, n: Int) -> Text {
+  var context = Context.new(Precision.of(n) else 9)
+  a = Number.parse(text)
+  b = Number.new(n, n)
+  answers = [
+    context.parse(text),
+    context.add(a, b),
+    context.subtract(a, b),
+    context.multiply(a, b),
+    context.divide(a, b),
+    context.round(a, n),
+  ]
+
+  var report = "{a} {a.compare(b)} {a == assay.zero} {context.is_inexact}"
+  for answer in answers { answer.print_to(edit report) }
+  context.clear_inexact()
+  report
+}
+
 fn main() {
-  var context = Context.new(9)
-  for argument in Env.args() {
-    number = Number.parse("{argument}")
-    Console.print("{context.multiply(number, number)}")
-  }
+  [text, n] = Env.args() else { return }
+  Console.print(work("{text}", n.to_int() else 0) catch problem { "{problem}" })
 }
 END
 
