@@ -149,7 +149,7 @@ type Half = Int where 0 < it <= 500_000_000_000_000_000
 // Returns the whole number that's nearest to quotient + remainder / (2 * half). The quotient may be
 // an estimate, if it's as close as the `require` asks.
 pub inline fn half_to_even(quotient: Int, remainder: Int, half: Half) -> Int {
-  require -half < remainder < 3 * half
+  require quotient < Int.max_value(), -half < remainder < 3 * half
 
   // The result is within a half of the true value, and it's even if it's just that far.
   spec error = (result - quotient) * 2 * half - remainder
