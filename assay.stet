@@ -56,6 +56,7 @@ Problem is Shown {
 // Returns coefficient * 10^exponent, with exactly those digits.
 pub fn Number.new(coefficient: Int, exponent: Int) -> Number fails Problem {
   claim never panics
+  claim terminates
   claim if succeeds { result.is_exactly(figure(coefficient, exponent)) }
   claim if fails problem { problem == holding_problem(figure(coefficient, exponent)) }
 

@@ -160,6 +160,7 @@ pub inline fn Context.divide(edit self, a: Number, b: Number) -> Number fails Pr
   spec exact = paper.quotient(a.coefficient, a.exponent, b.coefficient, b.exponent)
   claim if succeeds { @has_answered(exact, result, old self) }
   claim if fails problem and b.coefficient != 0 { @has_refused(exact, problem, old self) }
+  claim if fails { self == old self }
 
   // Testing the signs is quicker than removing and restoring them, and masses are seldom negative.
   if a.coefficient > 0 and b.coefficient > 0 { return @accept(divide_magnitudes(a, b, @precision)) }

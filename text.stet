@@ -44,7 +44,7 @@ pub fn Context.parse(edit self, text: Str) -> Number fails Problem {
     (if succeeds { @has_answered(exact, result, old self) })
       and if fails problem { @has_refused(exact, problem, old self) }
   } else {
-    fails :malformed
+    (fails :malformed) and self == old self
   }
 
   (digits, exponent) = scan(text)
