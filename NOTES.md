@@ -6,6 +6,11 @@
 - **Rounding to a place that the precision can't reach,** such as 1234.5 to two places at a
   precision of five. Giving fewer places would misstate how finely the figure is known, so it's an
   error, `too_many_digits`.
+- **Exact quotients that are written out.** 6 / 0.02 is 300, as long division gives, though only its
+  3 was weighed. If the precision can't reach the units, the zeros fill it: 6 / 2e-30 is
+  3.00000000e30 at nine digits. The other choice is never to add them, which gives 3e2 and 3e30.
+- **A precision outside 1 to 18.** The spec doesn't list it among the errors, so it's a caller's
+  mistake, and panics. `Context.new` could report an error instead.
 
 ## Rules that must always hold
 1. Every answer is the one I'd get by longhand, rounded just once to my working precision, with a
@@ -18,8 +23,5 @@
 6. Arithmetic allocates nothing, and ten million weighings take seconds at most.
 
 ## Other rules
-- A zero's exponent stays from -999 to 999. Where `add`, `subtract`, `multiply`, `divide` or
-  `context.parse` would take it further, it stops at that limit, with no error and no flag. The calls
-  that promise exact places (`Number.parse`, `Number.new` and `round`) report overflow or underflow.
 - Leading zeros don't count as digits, and trailing zeros do.
 - A zero with over 18 places prints with an exponent, as in `0e-19`.

@@ -39,7 +39,7 @@ demo/main.stet is a small worksheet to start from. Build and run it with `stet b
 | `context.parse(text)` | Reads text of any length, and rounds it to the precision. |
 | `context.is_inexact`, `context.clear_inexact()` | Reads and lowers the flag. Dropping zeros doesn't raise it. |
 
-A call that fails leaves the flag alone, and gives a `Problem`:
+A call that fails leaves the flag and the precision alone, and gives a `Problem`:
 
 | Problem | When |
 |-|-|
@@ -48,6 +48,8 @@ A call that fails leaves the flag alone, and gives a `Problem`:
 | `overflow` | The rounded result's size is 1e1000 or more. |
 | `underflow` | It's less than 1e-999, and isn't zero. |
 | `division_by_zero` | The divisor is zero, even in 0 / 0. |
+
+A zero's exponent stays from -999 to 999. Beyond that, the calls that promise exact places (`Number.parse`, `Number.new` and `round`) report `overflow` or `underflow`. The others stop at the limit, with no error and no flag.
 
 ## Zeros
 As far as the precision allows:
@@ -71,23 +73,25 @@ The quickest cases are numbers that aren't negative, text of 4 to 12 characters 
 ## What's proved, and what's tested
 Proved, for every input and on both the quick and the general paths:
 - **Answers.** `add`, `subtract`, `multiply`, `divide` and `context.parse` give the true value rounded once to the precision, with a tie going to the even digit, and with the zeros that are described above. No figure that fits the precision is nearer.
+- **Dividing back.** An exact product divided by one factor gives the other, with the same zeros, unless it's written out to the units as 300 is.
 - **`round`** gives the nearest figure that has exactly the places asked for, and the even one in a tie. It fits the precision too.
-- **The flag** starts down, and goes up exactly when an answer differs from the true value. Only `clear_inexact` lowers it, and a call that fails doesn't change it.
+- **The flag** starts down, and goes up exactly when an answer differs from the true value. Only `clear_inexact` lowers it, and a call that fails doesn't change it. No call changes your precision.
 - **`compare`** orders any two numbers by their true values.
 - **Reading.** `Number.parse` and `Number.new` keep exactly the digits and places that they're given. Both parses report `malformed` for all text that isn't a number, and for no other.
 - **Printing.** Interpolation and `print_to` write the same text, and `Number.parse` reads it back with the same digits and trailing zeros.
 - **Errors.** A call fails exactly when its answer is out of range, has too many digits, or has a zero divisor or malformed text, and it names that problem. Every Number is in range.
-- **No crashes.** Arithmetic, comparing, reading, printing and `Number.new` always finish, and never panic. So the estimates in `multiply` and `round` are always close enough.
-- Adding, subtracting, multiplying, dividing, rounding and comparing never allocate, in a native build.
+- **No crashes.** Arithmetic, comparing, reading, printing and `Number.new` always finish, and never panic.
+- Adding, subtracting, multiplying, dividing, rounding and comparing never allocate. The compiler checks that for a native build of this package, and doesn't check it again in your program.
 
 Where the proofs stop:
 - They rest on our own definitions of a right answer (paper.stet) and of a written number (notation.stet). proved.stet shows that the first allows only one figure, the nearest. That both mean what a technician would is only tested.
 - The definition of reading takes an exponent beyond ±2^56 as that limit. No text is long enough for that to matter, but this isn't proved.
 - They trust the compiler and std, and don't cover running out of memory while printing.
-- Your precision is checked at run time, so `Context.new(0)` panics.
+- A precision outside 1 to 18 panics, whether you give it to `Context.new` or set it later. If it's a literal, it doesn't compile. `Precision.of(n)` returns none for it instead.
 - The build keeps some run-time guards that the proofs show can't fail, and Stet lists those as unproved in a program that imports the package. `stet prove deps` proves the claims there.
 
 Only tested:
 - Each operation's result, zeros, flag and errors match a slow longhand version that uses big integers (longhand.tests), on inputs that favor ties, carries and the edges of the range. The five arithmetic operations, `compare` and `context.parse` also match Python's decimal module on 420,000 cases, allowing for the choices above.
 - Reading and printing match plain versions at every length and position of the point, and on short texts of signs, points, digits and e's.
+- A program that says `must not panic` can make every call (test/importer.sh).
 - Speed. Both benchmarks give the figures that Python's decimal module gave, and bench/main.stet does so within ten seconds.
