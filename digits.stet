@@ -116,6 +116,7 @@ pub fn count_wide_digits(magnitude: i128) -> Int {
 proof fn digits_of_width(width: Int) {
   require 1 <= width <= 127
 
+  // The widths are few enough to check one at a time.
   spec estimate = (width * 1233) >> 12
   claim pow10(estimate - 1) <= 1 << (width - 1) and 1 << width <= pow10(estimate + 1) by {
     cases width

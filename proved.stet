@@ -29,14 +29,10 @@ internal fn other_factor(
 
   spec x =
     paper.quotient(product.coefficient, product.exponent, factor.coefficient, factor.exponent)
-  proof paper.against_at(x, size(other.coefficient), other.exponent, other.exponent)
+
+  // The other factor is a right answer, and there's only one.
   prove x.has_answer(other.coefficient, other.exponent, precision)
   proof paper.answer_range(x, other.coefficient, other.exponent, precision)
-  proof paper.range_by_length(
-    other.coefficient,
-    other.exponent,
-    paper.length(size(other.coefficient)),
-  )
 
   var context = Context.new(precision)
   quotient = context.divide(product, factor)
@@ -85,13 +81,10 @@ pub proof fn nothing_is_nearer(
   value = size(x.numerator) * pow10(x.exponent - lowest)
   hundredth = x.denominator * pow10(place - 2 - lowest)
   other = size(rival) * x.denominator * pow10(rival_place - lowest)
-  prove hundredth > 0
   prove pow10(place - lowest) == 100 * pow10(place - 2 - lowest)
-  paper.answer_range(x, digits, place, precision)
   distance_by_sizes(x, rival, rival_place, lowest)
   prove distance(x, digits, place, lowest) == size(value - 100 * n * hundredth)
   paper.against_at(x, n, place, lowest)
-  prove x.equals(digits, place) == (value == 100 * n * hundredth)
   if not x.equals(digits, place) {
     paper.against_at(x, 10 * n - 5, place - 1, lowest)
     paper.against_at(x, 10 * n + 5, place - 1, lowest)
@@ -100,7 +93,6 @@ pub proof fn nothing_is_nearer(
     if rival_place >= place {
       steps = size(rival) * pow10(rival_place - place)
       pow10_of_sum(rival_place - place, place - lowest)
-      prove other == 100 * steps * hundredth
       scaling_keeps_order(steps, n, hundredth)
     } else {
       pow10_grows(rival_place - lowest, place - 1 - lowest)

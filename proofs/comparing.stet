@@ -44,12 +44,9 @@ pub proof fn against_larger(x: Exact, low: Int, low_place: Int, high: Int, high_
   }
 
   place = min(low_place, high_place)
-  large = high * pow10(high_place - place)
-  prove pow10(low_place - place) == pow10(low_place - high_place)
   prove pow10(high_place - place) == pow10(high_place - low_place)
   against_padded(x, low, low_place, low_place - place)
   against_padded(x, high, high_place, high_place - place)
-  unfold x.against(large, place)
 }
 
 // The same digits stand for more at a coarser place.
@@ -85,7 +82,6 @@ pub proof fn against_fraction(
   unit = x.denominator * pow10(place - x.exponent)
   against_at(x, digits, place - zeros, base)
   pow10_of_sum(max(x.exponent - place, 0), zeros)
-  prove pow10(place - zeros - base) == pow10(place - x.exponent)
   multiply_both_sides(own * bottom, top * unit, pow10(zeros))
   scaling_keeps_order(own * pow10(zeros), digits * unit, bottom)
 }

@@ -42,8 +42,6 @@ proof fn far_sum_rounds_alike(
     pow10_of_sum(shift - 17, 17)
     pow10_of_sum(shift, gap - shift)
     pow10_grows(precision + 17, 35)
-    prove (short < 0) == (coarse < 0) and (long < 0) == (coarse < 0)
-    prove paper.is_cut(short, long, gap - shift, 17)
 
     paper.cut_rounds_alike(short, long, gap - shift, 17, exponent - shift, precision)
   }

@@ -35,7 +35,6 @@ proof fn cut_against(
   against_at(figure(long, exponent - count), digits, place, exponent - count)
   pow10_of_sum(place - exponent - grid, grid)
   pow10_of_sum(place - exponent, count)
-  prove whole * pow10(grid) <= size(short) < whole * pow10(grid) + pow10(grid)
   scaling_keeps_order(size(short), mark, pow10(count))
   scaling_keeps_order(mark, whole * pow10(grid), pow10(count))
   scaling_keeps_order(mark, whole * pow10(grid) + pow10(grid), pow10(count))
@@ -70,7 +69,6 @@ proof fn cut_answer(
   least = pow10(precision - 1)
   limit = pow10(precision)
   cut_is_long(short, grid, exponent, precision)
-  against_larger(x, n, place, limit, place)
   against_larger(x, 10 * n + 5, place - 1, limit, place)
   if place <= exponent + grid { against_coarser(x, limit, place, exponent + grid) }
   cut_against(short, long, count, grid, exponent, n, place)

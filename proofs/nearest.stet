@@ -115,7 +115,4 @@ pub proof fn padded_rounds(digits: Int, exponent: Int, place: Int) {
   spec padded = digits * pow10(exponent - place)
   claim figure(digits, exponent).rounds_to(padded, place)
   claim figure(digits, exponent).equals(padded, place)
-
-  zeros = pow10(exponent - place)
-  nearest_rounds(figure(digits, exponent), size(digits * zeros), 1, place, digits * zeros)
 }

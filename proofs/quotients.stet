@@ -28,7 +28,6 @@ proof fn widths_bound_ratio(a: Magnitude, b: Magnitude) {
   b_width = 64 - b.leading_zeros()
   within_width(a)
   gap = a_width - b_width
-  scaling_keeps_order(pow2(b_width - 1), b, pow2(gap))
   pow2_of_sum(a_width, max(-gap, 0))
   pow2_of_sum(b_width - 1, max(gap, 0))
 }
@@ -155,10 +154,7 @@ proof fn dropping_halves(before: Trimmed, after: Trimmed, count: Int, magnitude:
   if before.can_drop(count) {
     unit = pow10(count)
     pow10_of_sum(room - before.room, count)
-    if after.magnitude % unit == 0 {
-      pow10_of_sum(count, count)
-      multiply_both_sides(after.magnitude / unit * unit, after.magnitude, unit)
-    }
+    if after.magnitude % unit == 0 { pow10_of_sum(count, count) }
   }
 }
 
@@ -180,7 +176,6 @@ proof fn inverse_divides(n: u64, count: Int) {
   multiplying_back(n, inverses[count], u64(fives))
   if rotated <= u64.max_value() / pow10(count) {
     prove rotated * pow10(count) < 1 << 64
-    prove wrapped * fives == rotated * pow10(count)
     division_is_unique(n, pow10(count), rotated, 0)
   }
 

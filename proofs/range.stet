@@ -60,7 +60,6 @@ pub proof fn answer_reaches(
       against_coarser(x, nines, edge, place - 2)
       if n > pow10(precision - 1) { against_larger(x, nines, place - 2, 10 * n - 5, place - 1) }
     } else {
-      against_larger(x, 10 * n + 5, place - 1, nines, place - 1)
       against_coarser(x, nines, place - 1, edge)
     }
   }
