@@ -1,11 +1,11 @@
 // Decimal floating-point arithmetic that gets the figures a technician would get on paper.
 //
 // A Number keeps its trailing zeros. A Context does the arithmetic, at a working precision, and
-// remembers whether rounding has changed a value.
+// remembers whether rounding has changed a value. A Series gathers readings without rounding them.
 
 pub module
 
-part context, text, proofs/context, proofs/text
+part context, series, text, proofs/context, proofs/text
 
 import decimal
 import ./digits { Length, count_digits, power_as_fraction, power_of_ten, wide_power_of_ten }
@@ -16,6 +16,7 @@ import ./quotients
 import ./rounding { Rounded, has_headroom }
 import ./short_printing
 import ./short_reading { read_by_bytes, read_by_words }
+import ./tallies { Tally }
 
 // The most digits that a number can have. A product of two such numbers fits in an i128.
 pub const max_precision = 18
@@ -39,7 +40,14 @@ Number is Equal
 
 pub const zero: Number = Number { coefficient: 0, exponent: 0 }
 
-pub type Problem = malformed | too_many_digits | overflow | underflow | division_by_zero
+pub type Problem =
+  | malformed
+  | too_many_digits
+  | overflow
+  | underflow
+  | division_by_zero
+  | too_many_readings
+  | too_few_readings
 
 Problem is Shown {
   fn text(self) -> Text {
@@ -49,6 +57,8 @@ Problem is Shown {
       :overflow => "the number's exponent is above {max_exponent}"
       :underflow => "the number's exponent is below {min_exponent}"
       :division_by_zero => "division by zero"
+      :too_many_readings => "a series can't hold over {max_readings} readings"
+      :too_few_readings => "the series has too few readings for that figure"
     }
   }
 }

@@ -47,4 +47,6 @@ test "each problem says what went wrong, and a range error names the limit" {
   expect "{Problem.division_by_zero}" == "division by zero"
   expect "{Problem.overflow}" == "the number's exponent is above 999"
   expect "{Problem.underflow}" == "the number's exponent is below -999"
+  expect "{Problem.too_many_readings}" == "a series can't hold over 1000000000 readings"
+  expect "{Problem.too_few_readings}" == "the series has too few readings for that figure"
 }

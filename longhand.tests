@@ -157,3 +157,16 @@ pub fn write(full: Figure) -> Text {
 fn with_point(digits: Str, whole_size: Size) -> Text {
   if whole_size == digits.size { digits } else { "{digits[..whole_size]}.{digits[whole_size..]}" }
 }
+
+fn finest_place(readings: [Figure]) -> Int { readings.map(it => it.exponent).min() else 0 }
+
+pub fn fit_one_series(readings: [Figure]) -> Bool {
+  place = finest_place(readings)
+  readings.all(reading => length(reading.down_to(place)) <= 27)
+}
+
+// The lowest reading if `side` is -1, and the highest if it's 1.
+pub fn extreme(readings: [Figure], side: Int) -> Figure? {
+  outermost = readings.filter(reading => readings.all(other => compare(other, reading) != side))
+  outermost.min_by(reading => reading.exponent)
+}

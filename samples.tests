@@ -1,7 +1,7 @@
 // Makes the numbers that tests try. Evenly drawn digits would seldom give a tie, a long carry or
 // the edge of the range, so these favor them.
 import random { Rng }
-import ./assay { Number }
+import ./assay { Number, Series }
 import ./longhand { Figure, figure }
 
 pub fn any_digits(edit rng: Rng, count: Int) -> Text {
@@ -33,3 +33,42 @@ pub fn any_number(edit rng: Rng) -> Number {
 }
 
 pub fn on_paper(number: Number) -> Figure { figure(number.coefficient, number.exponent) }
+
+// Up to a dozen readings. Most are near the first in value or in place, so that they tie, cancel,
+// or come close to the most digits that a series allows.
+pub fn any_readings(edit rng: Rng) -> List<Number> {
+  first = any_number(edit rng)
+  kinds = rng.between(1, 7)
+  List.filled_by(rng.below(13), _ => {
+    other = any_number(edit rng)
+    (coefficient, exponent) = match rng.below(kinds) {
+      0 => (first.coefficient + rng.between(-1, 1) * 5, first.exponent)
+      1 => (first.coefficient / 10, first.exponent + 1)
+      2 => (-first.coefficient, first.exponent)
+      3 => (0, first.exponent + rng.between(-12, 30))
+      4 | 5 => (other.coefficient, first.exponent + rng.between(-14, 14))
+      else => (other.coefficient, other.exponent)
+    }
+
+    // A neighbor of a number at the edge of the range may not exist.
+    Number.new(coefficient, exponent) catch _ { first }
+  })
+}
+
+// Makes a series from text such as "2.5 2.50".
+pub fn series_of(readings: Str) -> Series {
+  var series = Series.new()
+  for reading in readings.words() { series.add(Number.parse(reading)) }
+  series
+}
+
+// Makes a series with that many copies of each reading, by doubling.
+pub fn repeated(readings: Str, copies: Int) -> Series {
+  var series = Series.new()
+  for bit in reverse 0..30 {
+    series.join(series)
+    if ((copies >> bit) & 1) == 1 { series.join(series_of(readings)) }
+  }
+
+  series
+}

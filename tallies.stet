@@ -1,0 +1,23 @@
+// What a series keeps in place of its readings, which are whole numbers here.
+
+import ./assay { max_reading_digits }
+import ./digits { wide_power_of_ten }
+
+internal data Tally { least: i128, greatest: i128 }
+
+internal inline fn Tally.of(value: Int) -> Tally { Tally { least: value, greatest: value } }
+
+// Puts zeros on the end of every value. It returns none if one would have too many digits.
+internal inline fn Tally.padded(self, zeros: Int) -> Tally? {
+  largest = max(-@least, @greatest)
+  if zeros == 0 or largest == 0 { return self }
+  if zeros > max_reading_digits { return none }
+  if largest >= wide_power_of_ten(max_reading_digits - zeros) { return none }
+
+  scale = wide_power_of_ten(zeros)
+  Tally { least: @least * scale, greatest: @greatest * scale }
+}
+
+internal inline fn Tally.plus(self, other: Tally) -> Tally {
+  Tally { least: min(@least, other.least), greatest: max(@greatest, other.greatest) }
+}
