@@ -5,7 +5,7 @@
 
 pub module
 
-part context, series, text, proofs/context, proofs/text
+part context, series, summary, text, proofs/context, proofs/text
 
 import decimal
 import ./digits { Length, count_digits, power_as_fraction, power_of_ten, wide_power_of_ten }
@@ -17,6 +17,7 @@ import ./rounding { Rounded, has_headroom }
 import ./short_printing
 import ./short_reading { read_by_bytes, read_by_words }
 import ./tallies { Tally }
+import ./workings { Working }
 
 // The most digits that a number can have. A product of two such numbers fits in an i128.
 pub const max_precision = 18

@@ -1,7 +1,7 @@
 import big { Integer }
 import random { Rng }
 import ./longhand { Answer, Figure }
-import ./samples { any_digits, any_number, on_paper }
+import ./samples { any_digits, any_number, expect_answer, on_paper }
 
 table Operation | symbol: Str {
   add           | "+"
@@ -200,24 +200,6 @@ test "the flag stays up until it's cleared" {
   context.clear_inexact()
   _ = context.add(one, one)
   expect not context.is_inexact
-}
-
-// Makes one call, and checks both its result and the flag against the longhand answer.
-fn expect_answer(
-  edit context: Context,
-  answer: Answer,
-  call: fn(edit Context) -> Number fails Problem,
-) {
-  was_inexact = context.is_inexact
-  match answer {
-    :exact(figure) | :inexact(figure) => expect on_paper(call(edit context)) == figure
-    :overflow => expect call(edit context) fails :overflow
-    :underflow => expect call(edit context) fails :underflow
-    :division_by_zero => expect call(edit context) fails :division_by_zero
-    :too_many_digits => expect call(edit context) fails :too_many_digits
-  }
-
-  expect context.is_inexact == (was_inexact or answer is :inexact(_))
 }
 
 fn expect_longhand(edit context: Context, operation: Operation, a: Number, b: Number) {

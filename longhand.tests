@@ -170,3 +170,45 @@ pub fn extreme(readings: [Figure], side: Int) -> Figure? {
   outermost = readings.filter(reading => readings.all(other => compare(other, reading) != side))
   outermost.min_by(reading => reading.exponent)
 }
+
+// A figure of a series before it's rounded, which is top / bottom * 10^place.
+pub data Unrounded { top: Integer, bottom: Integer, place: Int }
+
+pub fn total(readings: [Figure]) -> Unrounded {
+  place = finest_place(readings)
+  var top = Integer.from_int(0)
+  for reading in readings { top = top.add(reading.down_to(place)) }
+  Unrounded { top, bottom: Integer.from_int(1), place }
+}
+
+pub fn range(readings: [Figure]) -> Unrounded? {
+  place = finest_place(readings)
+  top = (try extreme(readings, 1)).down_to(place).sub((try extreme(readings, -1)).down_to(place))
+  Unrounded { top, bottom: Integer.from_int(1), place }
+}
+
+pub fn mean(readings: [Figure]) -> Unrounded? {
+  if readings.is_empty() { return none }
+  Unrounded { ..total(readings), bottom: Integer.from_int(readings.size) }
+}
+
+// Writes it out to 60 more places, and then rubs out those that it didn't need. A 1 on the end
+// stands for whatever is left over.
+pub fn Unrounded.in_full(self) -> Figure {
+  scaled = @top.mul(ten_to(60))
+  var digits = whole_part(scaled, @bottom), exponent = @place - 60
+  if digits.mul(@bottom) != scaled {
+    return Figure { digits: digits.mul_int(10).add_int(@top.sign()), exponent: exponent - 1 }
+  }
+
+  while exponent < @place and digits.decimal().ends_with("0") {
+    digits = whole_part(digits, ten_to(1))
+    exponent += 1
+  }
+
+  Figure { digits, exponent }
+}
+
+fn whole_part(top: Integer, bottom: Integer) -> Integer {
+  (top.div_rem_truncated(bottom) else panic("the bottom isn't 0")).quotient
+}

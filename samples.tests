@@ -1,8 +1,8 @@
-// Makes the numbers that tests try. Evenly drawn digits would seldom give a tie, a long carry or
-// the edge of the range, so these favor them.
+// Makes the numbers that tests try, and checks their answers. Evenly drawn digits would seldom give
+// a tie, a long carry or the edge of the range, so these favor them.
 import random { Rng }
-import ./assay { Number, Series }
-import ./longhand { Figure, figure }
+import ./assay { Context, Number, Problem, Series }
+import ./longhand { Answer, Figure, figure }
 
 pub fn any_digits(edit rng: Rng, count: Int) -> Text {
   alphabet = rng.choice(["0123456789", "0123456789", "9", "0", "09", "05", "0005", "4999", "125"])
@@ -33,6 +33,24 @@ pub fn any_number(edit rng: Rng) -> Number {
 }
 
 pub fn on_paper(number: Number) -> Figure { figure(number.coefficient, number.exponent) }
+
+// Makes one call, and checks both its result and the flag against the longhand answer.
+pub fn expect_answer(
+  edit context: Context,
+  answer: Answer,
+  call: fn(edit Context) -> Number fails Problem,
+) {
+  was_inexact = context.is_inexact
+  match answer {
+    :exact(figure) | :inexact(figure) => expect on_paper(call(edit context)) == figure
+    :overflow => expect call(edit context) fails :overflow
+    :underflow => expect call(edit context) fails :underflow
+    :division_by_zero => expect call(edit context) fails :division_by_zero
+    :too_many_digits => expect call(edit context) fails :too_many_digits
+  }
+
+  expect context.is_inexact == (was_inexact or answer is :inexact(_))
+}
 
 // Up to a dozen readings. Most are near the first in value or in place, so that they tie, cancel,
 // or come close to the most digits that a series allows.

@@ -3,9 +3,12 @@
 import ./assay { max_reading_digits }
 import ./digits { wide_power_of_ten }
 
-internal data Tally { least: i128, greatest: i128 }
+// A billion values of 27 digits add up to 36 digits at most.
+internal data Tally { least: i128, greatest: i128, sum: i128 }
 
-internal inline fn Tally.of(value: Int) -> Tally { Tally { least: value, greatest: value } }
+internal inline fn Tally.of(value: Int) -> Tally {
+  Tally { least: value, greatest: value, sum: value }
+}
 
 // Puts zeros on the end of every value. It returns none if one would have too many digits.
 internal inline fn Tally.padded(self, zeros: Int) -> Tally? {
@@ -15,9 +18,13 @@ internal inline fn Tally.padded(self, zeros: Int) -> Tally? {
   if largest >= wide_power_of_ten(max_reading_digits - zeros) { return none }
 
   scale = wide_power_of_ten(zeros)
-  Tally { least: @least * scale, greatest: @greatest * scale }
+  Tally { least: @least * scale, greatest: @greatest * scale, sum: @sum * scale }
 }
 
 internal inline fn Tally.plus(self, other: Tally) -> Tally {
-  Tally { least: min(@least, other.least), greatest: max(@greatest, other.greatest) }
+  Tally {
+    least: min(@least, other.least),
+    greatest: max(@greatest, other.greatest),
+    sum: @sum + other.sum,
+  }
 }

@@ -1,0 +1,22 @@
+// The figures of a series that have to be worked out, and so may be rounded.
+
+part of assay
+
+// The range is the highest reading less the lowest.
+pub type Statistic = total | range | mean
+
+// Works the statistic out from all of the readings, and rounds it once to the precision. An exact
+// one is written out to the series' place, or further if it needs more digits.
+pub fn Context.summarize(edit self, series: Series, statistic: Statistic) -> Number fails Problem {
+  working = series.work_out(statistic)
+  @round_once(working.digits, working.exponent)
+}
+
+fn Series.work_out(self, statistic: Statistic) -> Working fails Problem {
+  match statistic {
+    :total => Working { digits: @tally.sum, exponent: @place }
+    :range if @count >= 1 => Working { digits: @tally.greatest - @tally.least, exponent: @place }
+    :mean if @count >= 1 => workings.quotient(@tally.sum, @count, @place)
+    :range | :mean => fail :too_few_readings
+  }
+}

@@ -1,0 +1,135 @@
+import random { Rng }
+import ./longhand { Figure, Unrounded }
+import ./samples { any_readings, expect_answer, on_paper, repeated, series_of }
+
+// Prints what a call gives in a fresh context, with a star if it raises the flag.
+fn starred(precision: Precision, call: fn(edit Context) -> Number fails Problem) -> Text {
+  var context = Context.new(precision)
+  answer = "{call(edit context)}" catch problem { problem.name }
+  if context.is_inexact { "{answer}*" } else { answer }
+}
+
+fn Series.gives(self, statistic: Statistic, precision: Precision = 9) -> Text {
+  starred(precision, (edit it) => it.summarize(self, statistic))
+}
+
+test "three replicates are summarized" {
+  series = series_of("916.6 916.7 916.8")
+  expect series.gives(:total) == "2750.1"
+  expect series.gives(:range) == "0.2"
+  expect series.gives(:mean) == "916.7"
+  expect series.gives(:total, precision: 4) == "2750*"
+}
+
+test "an exact figure is written out to the series' place" {
+  series = series_of(
+    each(
+      "2.5 2.500 2.50",
+      "2.5 2.50 2.500",
+      "2.50 2.5 2.500",
+      "2.50 2.500 2.5",
+      "2.500 2.5 2.50",
+      "2.500 2.50 2.5",
+    )
+  )
+
+  expect series.gives(:total) == "7.500"
+  expect series.gives(:range) == "0.000"
+  expect series.gives(:mean) == "2.500"
+  expect series.gives(:mean, precision: 3) == "2.50"
+}
+
+test "an exact mean goes beyond the series' place only for digits that it needs" {
+  expect series_of("1 2").gives(:mean) == "1.5"
+  expect series_of("1e3 2e3").gives(:mean) == "1.5e3"
+  expect series_of("-0.25 0 0.25").gives(:mean) == "0.00"
+}
+
+test "long readings are rounded only at the end" {
+  nines = series_of("999999999999999998 999999999999999999")
+  expect nines.gives(:total, precision: 18) == "2.00000000000000000e18*"
+  expect nines.gives(:range, precision: 18) == "1"
+  expect nines.gives(:mean, precision: 18) == "999999999999999998*"
+
+  tens = series_of("9.98765432109876543 10.0123456789012346")
+  expect tens.gives(:range, precision: 18) == "0.02469135780246917"
+  expect tens.gives(:mean, precision: 18) == "10.0000000000000000*"
+
+  expect series_of("1e24 0.01").gives(:mean) == "5.00000000e23*"
+}
+
+test "an empty series has only a total" {
+  expect Series.new().gives(:total) == "0"
+  expect Series.new().gives(each(:range, :mean)) == "too_few_readings"
+}
+
+test "one reading is its own mean" {
+  expect series_of("2.50").gives(:mean) == "2.50"
+  expect series_of("2.50").gives(:range) == "0.00"
+}
+
+test "only the figure that's asked for can be out of range" {
+  expect series_of("9e999 9e999").gives(:total) == "overflow"
+  expect series_of("9e999 9e999").gives(:mean) == "9e999"
+  expect series_of("9e999 9e999 -9e999").gives(:total) == "9e999"
+  expect series_of("9e999 -9e999").gives(:range) == "overflow"
+  expect series_of("1e-999 0").gives(:mean) == "underflow"
+}
+
+test "a zero figure's exponent stops at its limit" {
+  expect series_of("1.25e-999 -1.25e-999").gives(each(:total, :mean)) == "0e-999"
+}
+
+test "ten million readings lose nothing" {
+  var series = repeated("12.3454", 10_000_000)
+  expect series.gives(:total) == "123454000"
+  expect series.gives(:mean) == "12.3454"
+
+  series.join(repeated("12.3456", 10_000_000))
+  expect series.gives(:total) == "246910000"
+  expect series.gives(:range) == "0.0002"
+  expect series.gives(:mean) == "12.3455"
+}
+
+test "a billion readings of 27 digits are summarized" {
+  var series = repeated("-999999999999999999e9", 999_999_999)
+  series.add(Number.parse("1"))
+  expect series.gives(:total, precision: 18) == "-9.99999998999999999e35*"
+  expect series.gives(:mean, precision: 18) == "-9.99999998999999999e26*"
+}
+
+fn unrounded(statistic: Statistic, readings: [Figure]) -> Unrounded? {
+  match statistic {
+    :total => longhand.total(readings)
+    :range => longhand.range(readings)
+    :mean => longhand.mean(readings)
+  }
+}
+
+// Returns a series, and the readings that it took.
+fn any_series(edit rng: Rng) -> (Series, List<Figure>) {
+  var series = Series.new(), taken = List<Figure>()
+  for reading in any_readings(edit rng) {
+    series.add(reading) catch :too_many_digits { continue }
+    taken.push(on_paper(reading))
+  }
+
+  (series, taken)
+}
+
+test "every figure agrees with longhand" (seed: u64) {
+  var rng = random.new(seed)
+  for _ in 0..5 {
+    (series, readings) = any_series(edit rng)
+    for statistic in Statistic.all {
+      var context = Context { precision: min(1 + rng.below(24), 18), is_inexact: rng.chance(0.2) }
+      full = unrounded(statistic, readings)?.in_full() else {
+        expect context.summarize(series, statistic) fails :too_few_readings
+        continue
+      }
+
+      answer = longhand.to_precision(full, context.precision)
+      expect_answer(edit context, answer, (edit it) => it.summarize(series, statistic))
+    }
+  }
+}
