@@ -100,12 +100,12 @@ pub fn divide(a: Figure, b: Figure, precision: Int) -> Answer {
 
 pub fn round(full: Figure, places: Int, precision: Int) -> Answer {
   if -places > 999 { return :overflow }
-  if full.digits.is_zero() and -places < -999 { return :underflow }
 
   finest = min(full.exponent, -places)
   answer = to_whole(full.down_to(finest), ten_to(-places - finest), -places)
-  if answer is :exact(kept) | :inexact(kept) and length(kept.digits) > precision {
-    return :too_many_digits
+  if answer is :exact(kept) | :inexact(kept) {
+    if kept.digits.is_zero() and -places < -999 { return :underflow }
+    if length(kept.digits) > precision { return :too_many_digits }
   }
 
   in_range(answer)

@@ -12,6 +12,24 @@ pub fn Context.summarize(edit self, series: Series, statistic: Statistic) -> Num
   @round_once(working.digits, working.exponent)
 }
 
+// Rounds the statistic straight from its true value to exactly that many places. Its zeros and its
+// failures are those of `round`.
+pub fn Context.summarize_to_places(
+  edit self,
+  series: Series,
+  statistic: Statistic,
+  places: Int,
+) -> Number fails Problem {
+  working = series.work_out(statistic)
+  if places < -max_exponent { fail :overflow }
+
+  rounded = working.to_place(-places) else fail :too_many_digits
+  if rounded.coefficient.abs() >= power_of_ten(@precision) { fail :too_many_digits }
+  answer = Number.new(rounded.coefficient, rounded.exponent)
+  @is_inexact = @is_inexact | rounded.is_inexact
+  answer
+}
+
 fn Series.work_out(self, statistic: Statistic) -> Working fails Problem {
   match statistic {
     :total => Working { digits: @tally.sum, exponent: @place }

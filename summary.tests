@@ -13,6 +13,10 @@ fn Series.gives(self, statistic: Statistic, precision: Precision = 9) -> Text {
   starred(precision, (edit it) => it.summarize(self, statistic))
 }
 
+fn Series.gives_to(self, statistic: Statistic, places: Int, precision: Precision = 9) -> Text {
+  starred(precision, (edit it) => it.summarize_to_places(self, statistic, places))
+}
+
 test "three replicates are summarized" {
   series = series_of("916.6 916.7 916.8")
   expect series.gives(:total) == "2750.1"
@@ -98,6 +102,42 @@ test "a billion readings of 27 digits are summarized" {
   expect series.gives(:mean, precision: 18) == "-9.99999998999999999e26*"
 }
 
+test "a figure is rounded to a place from its true value, and not by way of the precision" {
+  series = series_of("585.1 585.1 585.24")
+  expect series.gives(:mean, precision: 5) == "585.15*"
+  expect series.gives_to(:mean, 1, precision: 5) == "585.1*"
+  expect series.gives_to(:range, 3, precision: 5) == "0.140"
+  expect series.gives_to(:mean, 3, precision: 5) == "too_many_digits"
+  expect series.gives_to(:total, -2, precision: 5) == "1.8e3*"
+}
+
+test "a tie at a place goes to the even digit, and the least excess breaks it" {
+  expect series_of("2 3").gives_to(:mean, 0) == "2*"
+  expect series_of("-3 -4").gives_to(:mean, 0) == "-4*"
+  expect series_of("7.5 0 1e-26").gives_to(:mean, 0) == "3*"
+  expect series_of("10.5 0 -1e-25").gives_to(:mean, 0) == "3*"
+}
+
+test "errors at a place go by the rounded figure" {
+  tiny = series_of("1e-999 0")
+  expect tiny.gives_to(:mean, 2) == "0.00*"
+  expect tiny.gives_to(:mean, 999) == "0e-999*"
+  expect tiny.gives_to(:mean, 1000) == "underflow"
+  expect tiny.gives_to(:mean, 1009) == "too_many_digits"
+  expect series_of("1e-999 1.00000000001e-999").gives_to(:range, 1009) == "underflow"
+  expect series_of("9e999 9e999").gives_to(:total, -999) == "overflow"
+  expect series_of("9.5e999").gives_to(:mean, -999) == "overflow"
+  expect series_of("99 100").gives_to(:mean, 0, precision: 2) == "too_many_digits"
+}
+
+test "any number of places can be asked for" {
+  expect series_of("1").gives_to(:mean, Int.max_value()) == "too_many_digits"
+  expect series_of("0").gives_to(:mean, Int.max_value()) == "underflow"
+  expect series_of(each("0", "1")).gives_to(:mean, Int.min_value()) == "overflow"
+  expect Series.new().gives_to(:total, 2) == "0.00"
+  expect Series.new().gives_to(:mean, each(2, Int.min_value())) == "too_few_readings"
+}
+
 fn unrounded(statistic: Statistic, readings: [Figure]) -> Unrounded? {
   match statistic {
     :total => longhand.total(readings)
@@ -130,6 +170,16 @@ test "every figure agrees with longhand" (seed: u64) {
 
       answer = longhand.to_precision(full, context.precision)
       expect_answer(edit context, answer, (edit it) => it.summarize(series, statistic))
+
+      // This keeps anything from far less than one digit to more than any precision allows.
+      kept = if rng.chance(0.9) { rng.between(-1, 19) } else { rng.between(-45, 45) }
+      places = kept - longhand.length(full.digits) - full.exponent
+      if rng.chance(0.8) { context.clear_inexact() }
+      expect_answer(
+        edit context,
+        longhand.round(full, places, context.precision),
+        (edit it) => it.summarize_to_places(series, statistic, places),
+      )
     }
   }
 }

@@ -2,8 +2,9 @@
 //
 // This runs once for a figure and not for each reading, so it goes a digit at a time, as on paper.
 
-import ./assay { Count }
-import ./rounding { odd_if }
+import ./assay { Coefficient, Count, max_precision }
+import ./digits { power_of_ten, wide_power_of_ten }
+import ./rounding { Rounded, odd_if }
 
 // The figure digits * 10^exponent. If the true value goes on beyond that, there are at least 20
 // digits and the last is made odd, so that rounding can't take it for exact or for a tie.
@@ -22,4 +23,33 @@ internal fn quotient(sum: i128, count: Count, place: Int) -> Working {
 
   magnitude = odd_if(dividend / count, dividend % count != 0)
   Working { digits: if sum < 0 { -magnitude } else { magnitude }, exponent }
+}
+
+// Rounds it, or adds zeros, to end at 10^place. It returns none if no precision has room for that.
+internal fn Working.to_place(self, place: Int) -> Rounded? {
+  if @digits == 0 {
+    return Rounded { coefficient: 0, exponent: place, is_inexact: false }
+  }
+
+  if place < @exponent - max_precision { return none }
+
+  // It has at most 37 digits, so it's under a tenth of such a place.
+  dropped = place - @exponent
+  if dropped > 37 {
+    return Rounded { coefficient: 0, exponent: place, is_inexact: true }
+  }
+
+  top = try @digits.abs().checked_mul(power_of_ten(max(-dropped, 0)))
+  unit = wide_power_of_ten(max(dropped, 0))
+  nearest = nearest_quotient(top, unit)
+  if nearest >= power_of_ten(max_precision) { return none }
+
+  unsigned = Rounded { coefficient: Int(nearest), exponent: place, is_inexact: top % unit != 0 }
+  unsigned.negated_if(@digits < 0)
+}
+
+// An odd quotient tips a tie upward.
+fn nearest_quotient(top: i128, unit: i128) -> i128 {
+  whole = top / unit
+  whole + Int(2 * (top % unit) + whole % 2 > unit)
 }
