@@ -171,8 +171,9 @@ pub fn extreme(readings: [Figure], side: Int) -> Figure? {
   outermost.min_by(reading => reading.exponent)
 }
 
-// A figure of a series before it's rounded, which is top / bottom * 10^place.
-pub data Unrounded { top: Integer, bottom: Integer, place: Int }
+// A figure of a series before it's rounded, which is top / bottom, or its square root, times
+// 10^place.
+pub data Unrounded { top: Integer, bottom: Integer, place: Int, is_root: Bool = false }
 
 pub fn total(readings: [Figure]) -> Unrounded {
   place = finest_place(readings)
@@ -192,12 +193,30 @@ pub fn mean(readings: [Figure]) -> Unrounded? {
   Unrounded { ..total(readings), bottom: Integer.from_int(readings.size) }
 }
 
+// Squares each reading's distance from the mean, as a textbook does. Each distance is multiplied by
+// the count, to keep it whole.
+pub fn standard_deviation(readings: [Figure]) -> Unrounded? {
+  count = readings.size
+  if count < 2 { return none }
+
+  sum = total(readings)
+  var top = Integer.from_int(0)
+  for reading in readings {
+    top = top.add(reading.down_to(sum.place).mul_int(count).sub(sum.top).pow(2))
+  }
+
+  bottom = Integer.from_int(count * count * (count - 1))
+  Unrounded { top, bottom, place: sum.place, is_root: true }
+}
+
 // Writes it out to 60 more places, and then rubs out those that it didn't need. A 1 on the end
 // stands for whatever is left over.
 pub fn Unrounded.in_full(self) -> Figure {
-  scaled = @top.mul(ten_to(60))
+  power = if @is_root { 2 } else { 1 }
+  scaled = @top.mul(ten_to(60 * power))
   var digits = whole_part(scaled, @bottom), exponent = @place - 60
-  if digits.mul(@bottom) != scaled {
+  if @is_root { digits = by_newton(digits) }
+  if digits.pow(power).mul(@bottom) != scaled {
     return Figure { digits: digits.mul_int(10).add_int(@top.sign()), exponent: exponent - 1 }
   }
 
@@ -211,4 +230,12 @@ pub fn Unrounded.in_full(self) -> Figure {
 
 fn whole_part(top: Integer, bottom: Integer) -> Integer {
   (top.div_rem_truncated(bottom) else panic("the bottom isn't 0")).quotient
+}
+
+// The whole part of a square root.
+fn by_newton(square: Integer) -> Integer {
+  var root = ten_to(length(square) / 2 + 1)
+  while root.pow(2).compare(square) > 0 { root = root.add(whole_part(square, root)).shr(1) }
+
+  root
 }

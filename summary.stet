@@ -2,8 +2,9 @@
 
 part of assay
 
-// The range is the highest reading less the lowest.
-pub type Statistic = total | range | mean
+// The range is the highest reading less the lowest. The standard deviation is the sample's, which
+// divides by the count less one.
+pub type Statistic = total | range | mean | standard_deviation
 
 // Works the statistic out from all of the readings, and rounds it once to the precision. An exact
 // one is written out to the series' place, or further if it needs more digits.
@@ -35,6 +36,9 @@ fn Series.work_out(self, statistic: Statistic) -> Working fails Problem {
     :total => Working { digits: @tally.sum, exponent: @place }
     :range if @count >= 1 => Working { digits: @tally.greatest - @tally.least, exponent: @place }
     :mean if @count >= 1 => workings.quotient(@tally.sum, @count, @place)
-    :range | :mean => fail :too_few_readings
+    :standard_deviation if @count >= 2 => {
+      workings.square_root(@tally.scatter(@count), @count * (@count - 1), @place)
+    }
+    :range | :mean | :standard_deviation => fail :too_few_readings
   }
 }

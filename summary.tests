@@ -22,6 +22,7 @@ test "three replicates are summarized" {
   expect series.gives(:total) == "2750.1"
   expect series.gives(:range) == "0.2"
   expect series.gives(:mean) == "916.7"
+  expect series.gives(:standard_deviation) == "0.1"
   expect series.gives(:total, precision: 4) == "2750*"
 }
 
@@ -40,6 +41,7 @@ test "an exact figure is written out to the series' place" {
   expect series.gives(:total) == "7.500"
   expect series.gives(:range) == "0.000"
   expect series.gives(:mean) == "2.500"
+  expect series.gives(:standard_deviation) == "0.000"
   expect series.gives(:mean, precision: 3) == "2.50"
 }
 
@@ -54,22 +56,25 @@ test "long readings are rounded only at the end" {
   expect nines.gives(:total, precision: 18) == "2.00000000000000000e18*"
   expect nines.gives(:range, precision: 18) == "1"
   expect nines.gives(:mean, precision: 18) == "999999999999999998*"
+  expect nines.gives(:standard_deviation, precision: 18) == "0.707106781186547524*"
 
   tens = series_of("9.98765432109876543 10.0123456789012346")
   expect tens.gives(:range, precision: 18) == "0.02469135780246917"
   expect tens.gives(:mean, precision: 18) == "10.0000000000000000*"
+  expect tens.gives(:standard_deviation, precision: 18) == "0.0174594265388293203*"
 
   expect series_of("1e24 0.01").gives(:mean) == "5.00000000e23*"
 }
 
 test "an empty series has only a total" {
   expect Series.new().gives(:total) == "0"
-  expect Series.new().gives(each(:range, :mean)) == "too_few_readings"
+  expect Series.new().gives(each(:range, :mean, :standard_deviation)) == "too_few_readings"
 }
 
-test "one reading is its own mean" {
+test "one reading is its own mean, and has no standard deviation" {
   expect series_of("2.50").gives(:mean) == "2.50"
   expect series_of("2.50").gives(:range) == "0.00"
+  expect series_of("2.50").gives(:standard_deviation) == "too_few_readings"
 }
 
 test "only the figure that's asked for can be out of range" {
@@ -78,21 +83,39 @@ test "only the figure that's asked for can be out of range" {
   expect series_of("9e999 9e999 -9e999").gives(:total) == "9e999"
   expect series_of("9e999 -9e999").gives(:range) == "overflow"
   expect series_of("1e-999 0").gives(:mean) == "underflow"
+  expect series_of("9e999 0e999 -9e999").gives(:standard_deviation) == "9e999"
+  expect series_of("9e999 -9e999").gives(:standard_deviation) == "overflow"
+  expect series_of("1e-999 0 -1e-999").gives(:standard_deviation) == "1e-999"
+  expect series_of("1e-999 0").gives(:standard_deviation) == "underflow"
 }
 
 test "a zero figure's exponent stops at its limit" {
   expect series_of("1.25e-999 -1.25e-999").gives(each(:total, :mean)) == "0e-999"
+  expect series_of("1.25e-999 1.25e-999").gives(each(:range, :standard_deviation)) == "0e-999"
 }
 
 test "ten million readings lose nothing" {
   var series = repeated("12.3454", 10_000_000)
   expect series.gives(:total) == "123454000"
   expect series.gives(:mean) == "12.3454"
+  expect series.gives(:standard_deviation) == "0.0000"
 
   series.join(repeated("12.3456", 10_000_000))
   expect series.gives(:total) == "246910000"
   expect series.gives(:range) == "0.0002"
   expect series.gives(:mean) == "12.3455"
+  expect series.gives(:standard_deviation) == "0.000100000003*"
+}
+
+test "a series that's doubled 29 times has an exact total" {
+  expect repeated("1", 1 << 29).gives(:total) == "536870912"
+}
+
+test "the widest spread that a series can have is summarized" {
+  var series = repeated("-999999999999999999e9 999999999999999999e9", 499_999_999)
+  series.add(zero)
+  expect series.gives(:standard_deviation, precision: 18) == "9.99999999999999999e26"
+  expect series.gives(:range, precision: 18) == "2.00000000000000000e27*"
 }
 
 test "a billion readings of 27 digits are summarized" {
@@ -100,13 +123,16 @@ test "a billion readings of 27 digits are summarized" {
   series.add(Number.parse("1"))
   expect series.gives(:total, precision: 18) == "-9.99999998999999999e35*"
   expect series.gives(:mean, precision: 18) == "-9.99999998999999999e26*"
+  expect series.gives(:standard_deviation, precision: 18) == "3.16227766016837933e22*"
 }
 
 test "a figure is rounded to a place from its true value, and not by way of the precision" {
   series = series_of("585.1 585.1 585.24")
   expect series.gives(:mean, precision: 5) == "585.15*"
+  expect series.gives(:standard_deviation, precision: 5) == "0.080829*"
   expect series.gives_to(:mean, 1, precision: 5) == "585.1*"
   expect series.gives_to(:range, 3, precision: 5) == "0.140"
+  expect series.gives_to(:standard_deviation, 3, precision: 5) == "0.081*"
   expect series.gives_to(:mean, 3, precision: 5) == "too_many_digits"
   expect series.gives_to(:total, -2, precision: 5) == "1.8e3*"
 }
@@ -116,6 +142,22 @@ test "a tie at a place goes to the even digit, and the least excess breaks it" {
   expect series_of("-3 -4").gives_to(:mean, 0) == "-4*"
   expect series_of("7.5 0 1e-26").gives_to(:mean, 0) == "3*"
   expect series_of("10.5 0 -1e-25").gives_to(:mean, 0) == "3*"
+}
+
+test "a standard deviation that's a tie goes to the even digit" {
+  (readings, exact, rounded) =
+    each(("-0.25 0 0.25", "0.25", "0.2*"), ("-0.35 0 0.35", "0.35", "0.4*"))
+  series = series_of(readings)
+  expect series.gives(:standard_deviation) == exact
+  expect series.gives(:standard_deviation, precision: 1) == rounded
+  expect series.gives_to(:standard_deviation, 1) == rounded
+}
+
+test "a standard deviation that only differs in its 55th digit is neither exact nor a tie" {
+  series = series_of("-0.25 1e-27 0.25")
+  expect series.gives(:standard_deviation) == "0.250000000*"
+  expect series.gives(:standard_deviation, precision: 1) == "0.3*"
+  expect series.gives_to(:standard_deviation, 1) == "0.3*"
 }
 
 test "errors at a place go by the rounded figure" {
@@ -143,6 +185,7 @@ fn unrounded(statistic: Statistic, readings: [Figure]) -> Unrounded? {
     :total => longhand.total(readings)
     :range => longhand.range(readings)
     :mean => longhand.mean(readings)
+    :standard_deviation => longhand.standard_deviation(readings)
   }
 }
 
