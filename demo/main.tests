@@ -10,5 +10,9 @@ test "the worksheet matches the working on paper" {
     "sample 0.5018 g, fineness 916.5 (rounded)",
     "sample 0.4000 g, fineness 585.2 (rounded)",
     "total 1.4018 g",
+    "5 replicates, from 916.5 to 916.8",
+    "mean 916.67 (exact)",
+    "range 0.30 (exact)",
+    "standard deviation 0.12 (rounded)",
   ]
 }
