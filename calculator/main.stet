@@ -1,9 +1,35 @@
-// Answers lines such as "9 add 2.50 1.20", which begin with a precision. It lets
-// test/against_python.py call the package.
-import assay { Context, Number, Precision }
+// Answers lines such as "9 add 2.50 1.20", which begin with a precision. It lets the Python scripts
+// in test/ call the package.
+import assay { Context, Number, Precision, Series, Statistic }
 import io
 
+// Reads a list such as "2.5*3,2.50*1", which says how many times each reading is taken.
+fn read_series(listed: Str) -> Series {
+  var series = Series.new()
+  for entry in listed.split(',') {
+    (reading, times) = entry.cut('*')
+    copies = times?.to_int() else panic("bad count")
+
+    var run = Series.new()
+    for bit in reverse 0..30 {
+      run.join(run)
+      if ((copies >> bit) & 1) == 1 { run.add(Number.parse(reading)) }
+    }
+
+    series.join(run)
+  }
+
+  series
+}
+
 fn work(edit context: Context, operation: Str, a: Str, b: Str) -> Number {
+  // A statistic is followed by its readings, and then by its places or a dash.
+  if Statistic.from_name(operation) is some(statistic) {
+    series = read_series(a)
+    if b == "-" { return context.summarize(series, statistic) }
+    return context.summarize_to_places(series, statistic, b.to_int() else panic("bad places"))
+  }
+
   match operation {
     "add" => context.add(Number.parse(a), Number.parse(b))
     "subtract" => context.subtract(Number.parse(a), Number.parse(b))
