@@ -9,6 +9,7 @@ part context, series, summary, text, proofs/context, proofs/text
 
 import decimal
 import ./digits { Length, count_digits, power_as_fraction, power_of_ten, wide_power_of_ten }
+import ./ledger
 import ./notation
 import ./paper { Exact, figure, size }
 import ./products

@@ -1,8 +1,20 @@
 import random
 import ./longhand
 import ./samples { any_readings, on_paper, repeated, series_of }
+import ./wide
 
-fn Series.state(self) -> (Int, Int, Tally, Number, Number) { (@count, @place, @tally, @low, @high) }
+// All that a series' figures are worked from.
+data State { count: Int, place: Int, ends: [Number; 2], sums: [i128; 3], scatter: wide.Wide }
+
+fn Series.state(self) -> State {
+  State {
+    count: @count,
+    place: @place,
+    ends: [@low, @high],
+    sums: [@tally.least, @tally.greatest, @tally.sum],
+    scatter: @tally.scatter(@count),
+  }
+}
 
 fn Series.outline(self) -> Text { "{@count} from {@lowest()} to {@highest()}" }
 

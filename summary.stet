@@ -9,6 +9,11 @@ pub type Statistic = total | range | mean | standard_deviation
 // Works the statistic out from all of the readings, and rounds it once to the precision. An exact
 // one is written out to the series' place, or further if it needs more digits.
 pub fn Context.summarize(edit self, series: Series, statistic: Statistic) -> Number fails Problem {
+  claim never allocates
+  claim terminates
+  claim never panics
+  claim if fails { self == old self }
+
   working = series.work_out(statistic)
   @round_once(working.digits, working.exponent)
 }
@@ -21,6 +26,11 @@ pub fn Context.summarize_to_places(
   statistic: Statistic,
   places: Int,
 ) -> Number fails Problem {
+  claim never allocates
+  claim terminates
+  claim never panics
+  claim if fails { self == old self }
+
   working = series.work_out(statistic)
   if places < -max_exponent { fail :overflow }
 
@@ -32,6 +42,10 @@ pub fn Context.summarize_to_places(
 }
 
 fn Series.work_out(self, statistic: Statistic) -> Working fails Problem {
+  claim if succeeds { result.is_bounded() }
+  claim never panics
+  claim terminates
+
   match statistic {
     :total => Working { digits: @tally.sum, exponent: @place }
     :range if @count >= 1 => Working { digits: @tally.greatest - @tally.least, exponent: @place }

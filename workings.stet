@@ -2,8 +2,11 @@
 //
 // This runs once for a figure and not for each reading, so it goes a digit at a time, as on paper.
 
-import ./assay { Coefficient, Count, max_precision }
+part proofs/workings
+
+import ./assay { Coefficient, Count, Exponent, max_precision }
 import ./digits { power_of_ten, wide_power_of_ten }
+import ./paper { size }
 import ./rounding { Rounded, odd_if }
 import ./wide { Wide }
 
@@ -11,13 +14,27 @@ import ./wide { Wide }
 // digits and the last is made odd, so that rounding can't take it for exact or for a tie.
 internal data Working { digits: i128, exponent: Int }
 
+internal spec fn Working.is_bounded(self) -> Bool {
+  size(@digits) < pow10(37) and size(@exponent) < 2000
+}
+
 // The least number with 20 digits, which is two more than any answer keeps.
 const long_enough: i128 = 10_000_000_000_000_000_000
 
 // Works out sum / count * 10^place.
-internal fn quotient(sum: i128, count: Count, place: Int) -> Working {
+internal fn quotient(sum: i128, count: Count, place: Exponent) -> Working {
+  proved require count > 0, size(sum) <= pow10(36)
+  claim result.is_bounded()
+  claim never panics
+  claim terminates
+
   var dividend = sum.abs(), exponent = place
   while dividend % count != 0 and dividend < long_enough * count {
+    invariant place - 28 <= exponent <= place and dividend <= pow10(36)
+    invariant dividend == size(sum) * pow10(place - exponent)
+    decreases exponent - place + 28
+
+    prove pow10(place - exponent) <= dividend < pow10(28)
     dividend *= 10
     exponent -= 1
   }
@@ -27,10 +44,24 @@ internal fn quotient(sum: i128, count: Count, place: Int) -> Working {
 }
 
 // Works out the square root of top / bottom, times 10^place. The root is less than 10^28.
-internal fn square_root(top: Wide, bottom: Int, place: Int) -> Working {
+internal fn square_root(top: Wide, bottom: Int, place: Exponent) -> Working {
+  proved require 0 < bottom <= pow10(18), 0 <= top.value() < pow10(56) * bottom
+  claim result.is_bounded()
+  claim never panics
+  claim terminates
+
   var scaled = top, exponent = place
   var root = whole_root(top, bottom, 0, wide_power_of_ten(28))
   while falls_short(root, scaled, bottom) and root < long_enough {
+    invariant place - 28 <= exponent <= place and root < pow10(28)
+    invariant scaled.value() == top.value() * pow10(2 * (place - exponent))
+    invariant is_between(root, root + 1, scaled.value(), bottom)
+    decreases exponent - place + 28
+
+    proof square_bound(root + 1, pow10(19), bottom)
+    prove top.value() >= 1
+    prove pow10(2 * (place - exponent)) <= scaled.value() < pow10(56)
+    prove pow10(2 * (place - exponent + 1)) == 100 * pow10(2 * (place - exponent))
     scaled = scaled.times(100)
     exponent -= 1
     root = whole_root(scaled, bottom, 10 * root, 10 * root + 10)
@@ -39,15 +70,35 @@ internal fn square_root(top: Wide, bottom: Int, place: Int) -> Working {
   Working { digits: odd_if(root, falls_short(root, scaled, bottom)), exponent }
 }
 
+// The square root of top / bottom is in low..high.
+spec fn is_between(low: Int, high: Int, top: Int, bottom: Int) -> Bool {
+  0 <= low < high and low * low * bottom <= top < high * high * bottom
+}
+
 fn falls_short(root: i128, top: Wide, bottom: Int) -> Bool {
+  proved require 0 < bottom <= pow10(18), 0 <= root <= pow10(28)
+  claim result == (root * root * bottom < top.value())
+  claim never panics
+
+  proof square_bound(root, pow10(28), bottom)
+
   Wide.square(root).times(bottom).is_below(top)
 }
 
 // Finds the whole part of the square root of top / bottom, which is in from..to.
 fn whole_root(top: Wide, bottom: Int, from: i128, to: i128) -> i128 {
+  proved require 0 < bottom <= pow10(18), to <= pow10(28), is_between(from, to, top.value(), bottom)
+  claim from <= result < to and is_between(result, result + 1, top.value(), bottom)
+  claim never panics
+  claim terminates
+
   var low = from, high = to
   while high - low > 1 {
+    invariant from <= low and high <= to and is_between(low, high, top.value(), bottom)
+    decreases high - low
+
     middle = (low + high) / 2
+    proof square_bound(middle, pow10(28), bottom)
     if top.is_below(Wide.square(middle).times(bottom)) { high = middle } else { low = middle }
   }
 
@@ -56,6 +107,9 @@ fn whole_root(top: Wide, bottom: Int, from: i128, to: i128) -> i128 {
 
 // Rounds it, or adds zeros, to end at 10^place. It returns none if no precision has room for that.
 internal fn Working.to_place(self, place: Int) -> Rounded? {
+  proved require @is_bounded(), place <= 999
+  claim never panics
+
   if @digits == 0 {
     return Rounded { coefficient: 0, exponent: place, is_inexact: false }
   }
@@ -79,6 +133,11 @@ internal fn Working.to_place(self, place: Int) -> Rounded? {
 
 // An odd quotient tips a tie upward.
 fn nearest_quotient(top: i128, unit: i128) -> i128 {
+  proved require top >= 0, 0 < unit <= pow10(37)
+  claim result >= 0 and paper.is_nearest(result, top, unit)
+  claim (top % unit == 0) == (top == result * unit)
+  claim never panics
+
   whole = top / unit
   whole + Int(2 * (top % unit) + whole % 2 > unit)
 }

@@ -12,7 +12,7 @@ stet new . tool empty
 stet add "$package" lab/assay
 
 cat > src/main.stet <<'END'
-import lab/assay { Context, Number, Precision }
+import lab/assay { Context, Number, Precision, Series, Statistic }
 
 must not panic
 
@@ -20,6 +20,13 @@ fn work(text: Str, n: Int) -> Text {
   var context = Context.new(Precision.of(n) else 9)
   a = Number.parse(text)
   b = Number.new(n, n)
+
+  var series = Series.new()
+  series.add(a)
+  series.add(b)
+  series.join(series)
+  statistic = Statistic.all.get(n) else :total
+
   answers = [
     context.parse(text),
     context.add(a, b),
@@ -27,9 +34,13 @@ fn work(text: Str, n: Int) -> Text {
     context.multiply(a, b),
     context.divide(a, b),
     context.round(a, n),
+    series.lowest(),
+    series.highest(),
+    context.summarize(series, statistic),
+    context.summarize_to_places(series, statistic, n),
   ]
 
-  var report = "{a} {a.compare(b)} {a == assay.zero} {context.is_inexact}"
+  var report = "{a} {a.compare(b)} {a == assay.zero} {context.is_inexact} {series.count}"
   for answer in answers { answer.print_to(edit report) }
   context.clear_inexact()
   report

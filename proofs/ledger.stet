@@ -1,0 +1,90 @@
+// Lemmas about lists of readings.
+
+part of ledger
+
+pub proof fn written_further(reading: Number, last: Int, finer: Int) {
+  require finer <= last <= reading.exponent
+  claim written_out(reading, finer) == written_out(reading, last) * pow10(last - finer)
+
+  pow10_of_sum(reading.exponent - last, last - finer)
+}
+
+pub spec fn scaled(values: [Int], scale: Int) -> [Int] { values.map(value => value * scale) }
+
+proof fn column_further(readings: [Number], finer: Int) {
+  require finer <= place(readings)
+  claim column_to(readings, finer) == scaled(column(readings), pow10(place(readings) - finer))
+
+  last = place(readings)
+  prove every reading in readings {
+    written_out(reading, finer) == written_out(reading, last) * pow10(last - finer)
+  } by {
+    written_further(reading, last, finer)
+  }
+}
+
+// Joining two lists adds zeros to the column of the coarser one.
+pub proof fn joined_column(a: [Number], b: [Number]) {
+  require a.size > 0, b.size > 0
+
+  spec last = min(place(a), place(b))
+  claim place(a + b) == last
+  claim column(a + b)
+    == scaled(column(a), pow10(place(a) - last)) + scaled(column(b), pow10(place(b) - last))
+
+  prove every reading in a { place(a + b) <= reading.exponent }
+  prove every reading in b { place(a + b) <= reading.exponent }
+  prove place(a + b) == last
+  column_further(a, last)
+  column_further(b, last)
+  prove column_to(a + b, last) == column_to(a, last) + column_to(b, last)
+}
+
+// Two readings can be ranked at any place that both reach.
+pub proof fn outranks_at(a: Number, b: Number, side: Int, last: Int) {
+  require last <= a.exponent, last <= b.exponent
+
+  spec order = paper.order(written_out(a, last), written_out(b, last))
+  claim outranks(a, b, side) == (order == side or (order == 0 and a.exponent <= b.exponent))
+
+  finer = min(a.exponent, b.exponent)
+  unfold outranks(a, b, side)
+  written_further(a, finer, last)
+  written_further(b, finer, last)
+  scaling_keeps_order(written_out(a, finer), written_out(b, finer), pow10(finer - last))
+}
+
+proof fn outranking_carries(a: Number, b: Number, c: Number, side: Int) {
+  require size(side) == 1, outranks(a, b, side), outranks(b, c, side)
+  claim outranks(a, c, side)
+
+  last = min(a.exponent, min(b.exponent, c.exponent))
+  outranks_at(a, b, side, last)
+  outranks_at(b, c, side, last)
+  outranks_at(a, c, side, last)
+}
+
+// Whichever of two lists' extremes outranks the other is the extreme of both together.
+pub proof fn joined_extreme(x: Number, a: [Number], y: Number, b: [Number], side: Int) {
+  require size(side) == 1, is_extreme(x, a, side), is_extreme(y, b, side)
+
+  spec last = min(place(a), place(b))
+  spec order = paper.order(written_out(x, last), written_out(y, last))
+  claim written_out(x, last) == written_out(x, place(a)) * pow10(place(a) - last)
+  claim written_out(y, last) == written_out(y, place(b)) * pow10(place(b) - last)
+  claim if order == side or (order == 0 and x.exponent <= y.exponent) {
+    is_extreme(x, a + b, side)
+  } else {
+    is_extreme(y, a + b, side)
+  }
+
+  written_further(x, place(a), last)
+  written_further(y, place(b), last)
+  outranks_at(x, y, side, last)
+  outranks_at(y, x, side, last)
+  if outranks(x, y, side) {
+    prove every other in b { outranks(x, other, side) } by { outranking_carries(x, y, other, side) }
+  } else {
+    prove every other in a { outranks(y, other, side) } by { outranking_carries(y, x, other, side) }
+  }
+}
