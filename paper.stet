@@ -4,8 +4,15 @@
 part proofs/comparing, proofs/cutting, proofs/nearest, proofs/range
 
 // The true result of an operation, which is numerator / denominator * 10^exponent. If nothing has
-// to be rounded away, a technician writes it out with zeros as far as 10^written_to.
-pub spec data Exact { numerator: Int, denominator: Int, exponent: Int, written_to: Int }
+// to be rounded away, a technician writes it out with zeros as far as 10^written_to. With
+// `is_root`, the fraction's square root takes the place of the fraction.
+pub spec data Exact {
+  numerator: Int,
+  denominator: Int,
+  exponent: Int,
+  written_to: Int,
+  is_root: Bool = false,
+}
 
 // The figure digits * 10^place, as it's written.
 pub spec fn figure(digits: Int, place: Int) -> Exact {
@@ -42,12 +49,23 @@ pub spec fn order(a: Int, b: Int) -> Int {
   if a < b { -1 } else if a > b { 1 } else { 0 }
 }
 
+// Unlike a plain square, it keeps negative numbers in order.
+pub spec fn signed_square(n: Int) -> Int { n * size(n) }
+
 // Returns -1, 0 or 1 as this value, without its sign, is below, at or above digits * 10^place.
 // `pow10` of a negative number is 1, so only the coarser side is scaled.
 pub spec fn Exact.against(self, digits: Int, place: Int) -> Int {
   opaque
 
   claim -1 <= result <= 1
+
+  if @is_root {
+    scale = pow10(@exponent - place)
+    return order(
+      size(@numerator) * scale * scale,
+      signed_square(digits * pow10(place - @exponent)) * @denominator,
+    )
+  }
 
   order(
     size(@numerator) * pow10(@exponent - place),

@@ -70,7 +70,7 @@ pub proof fn nothing_is_nearer(
   spec base = min(min(place - 2, rival_place), x.exponent)
 
   require x.denominator > 0, precision >= 1, x.has_answer(digits, place, precision)
-  require size(rival) < pow10(precision)
+  require not x.is_root, size(rival) < pow10(precision)
 
   claim distance(x, digits, place, base) <= distance(x, rival, rival_place, base)
   claim x.equals(digits, place) == (distance(x, digits, place, base) == 0)
@@ -157,10 +157,18 @@ pub proof fn only_one_answer(
 proof fn exact_rounds(x: Exact, digits: Int, place: Int) {
   require x.denominator > 0, x.equals(digits, place)
   claim x.rounds_to(digits, place)
+
+  paper.against_larger(x, 10 * size(digits) - 5, place - 1, size(digits), place)
+  paper.against_larger(x, size(digits), place, 10 * size(digits) + 5, place - 1)
 }
 
 // Nor does `rounds_to`, which is what `round` is proved to give.
 pub proof fn one_nearest(x: Exact, digits: Int, other: Int, place: Int) {
   require x.denominator > 0, x.rounds_to(digits, place), x.rounds_to(other, place)
   claim digits == other
+
+  (low, high) = (min(size(digits), size(other)), max(size(digits), size(other)))
+  if low < high {
+    paper.against_larger(x, 10 * low + 5, place - 1, 10 * high - 5, place - 1)
+  }
 }

@@ -4,7 +4,7 @@ part of paper
 
 // Both sides of a comparison can be written out to any place that they reach.
 pub proof fn against_at(x: Exact, digits: Int, place: Int, base: Int) {
-  require base <= place, base <= x.exponent
+  require not x.is_root, base <= place, base <= x.exponent
   claim x.against(digits, place) == order(
     size(x.numerator) * pow10(x.exponent - base),
     digits * x.denominator * pow10(place - base),
@@ -23,15 +23,93 @@ pub proof fn against_at(x: Exact, digits: Int, place: Int, base: Int) {
   scaling_keeps_order(left, right, pow10(finer - base))
 }
 
+// The same goes for a square root, once both sides are squared.
+pub proof fn root_against_at(x: Exact, digits: Int, place: Int, base: Int) {
+  require x.is_root, base <= place, base <= x.exponent
+  claim x.against(digits, place) == order(
+    size(x.numerator) * pow10(x.exponent - base) * pow10(x.exponent - base),
+    signed_square(digits * pow10(place - base)) * x.denominator,
+  )
+
+  finer = min(place, x.exponent)
+  more = pow10(finer - base)
+  unfold x.against(digits, place)
+  pow10_of_sum(x.exponent - finer, finer - base)
+  pow10_of_sum(place - finer, finer - base)
+  prove pow10(x.exponent - finer) == pow10(x.exponent - place)
+  prove pow10(place - finer) == pow10(place - x.exponent)
+  squares_scale(
+    size(x.numerator),
+    x.denominator,
+    pow10(x.exponent - place),
+    digits * pow10(place - x.exponent),
+    more,
+    pow10(x.exponent - base),
+    digits * pow10(place - base),
+  )
+}
+
+proof fn squares_scale(top: Int, bottom: Int, a: Int, b: Int, more: Int, long_a: Int, long_b: Int) {
+  require more > 0, long_a == a * more, long_b == b * more
+  claim order(top * long_a * long_a, signed_square(long_b) * bottom)
+    == order(top * a * a, signed_square(b) * bottom)
+
+  prove size(long_b) == size(b) * more
+  prove signed_square(long_b) * bottom == signed_square(b) * bottom * (more * more)
+  prove top * long_a * long_a == top * a * a * (more * more)
+
+  scaling_keeps_order(top * a * a, signed_square(b) * bottom, more * more)
+}
+
+// Where either side isn't above zero, the signs settle it.
+pub proof fn against_by_sign(x: Exact, digits: Int, place: Int) {
+  require x.denominator > 0
+  claim if digits <= 0 or x.numerator == 0 {
+    x.against(digits, place) == order(size(x.numerator), digits)
+  }
+
+  unfold x.against(digits, place)
+  unfold x.against(0, place)
+  prove x.against(0, place) == order(size(x.numerator), 0)
+  against_more_digits(x, digits, 0, place)
+  against_more_digits(x, 0, digits, place)
+}
+
+proof fn against_more_digits(x: Exact, low: Int, high: Int, place: Int) {
+  require x.denominator > 0
+  claim if low < high { x.against(low, place) > 0 or x.against(high, place) < 0 }
+
+  unit = pow10(place - x.exponent)
+  unfold x.against(low, place)
+  unfold x.against(high, place)
+  if x.is_root {
+    scaling_keeps_order(low, high, unit)
+    squaring_keeps_order(low * unit, high * unit)
+    scaling_keeps_order(signed_square(low * unit), signed_square(high * unit), x.denominator)
+  } else {
+    scaling_keeps_order(low, high, x.denominator * unit)
+  }
+}
+
+proof fn squaring_keeps_order(a: Int, b: Int) {
+  claim if a < b { signed_square(a) < signed_square(b) }
+}
+
 // Adding zeros to a figure doesn't change how it compares.
 pub proof fn against_padded(x: Exact, digits: Int, place: Int, zeros: Int) {
   require zeros >= 0
   claim x.against(digits * pow10(zeros), place - zeros) == x.against(digits, place)
 
   base = min(place - zeros, x.exponent)
-  against_at(x, digits, place, base)
-  against_at(x, digits * pow10(zeros), place - zeros, base)
   pow10_of_sum(zeros, place - zeros - base)
+  if x.is_root {
+    prove digits * pow10(zeros) * pow10(place - zeros - base) == digits * pow10(place - base)
+    root_against_at(x, digits, place, base)
+    root_against_at(x, digits * pow10(zeros), place - zeros, base)
+  } else {
+    against_at(x, digits, place, base)
+    against_at(x, digits * pow10(zeros), place - zeros, base)
+  }
 }
 
 // A value that's at most one figure is below any larger one.
@@ -47,6 +125,8 @@ pub proof fn against_larger(x: Exact, low: Int, low_place: Int, high: Int, high_
   prove pow10(high_place - place) == pow10(high_place - low_place)
   against_padded(x, low, low_place, low_place - place)
   against_padded(x, high, high_place, high_place - place)
+  prove pow10(low_place - place) == pow10(low_place - high_place)
+  against_more_digits(x, low * pow10(low_place - place), high * pow10(high_place - place), place)
 }
 
 // The same digits stand for more at a coarser place.
@@ -59,7 +139,8 @@ proof fn against_coarser(x: Exact, digits: Int, fine: Int, coarse: Int) {
 
 // The value's size is top / bottom * 10^place.
 pub spec fn Exact.has_size(self, top: Int, bottom: Int, place: Int) -> Bool {
-  @denominator > 0
+  not @is_root
+    and @denominator > 0
     and bottom > 0
     and size(@numerator) * bottom * pow10(@exponent - place)
       == top * @denominator * pow10(place - @exponent)
@@ -87,7 +168,7 @@ pub proof fn against_fraction(
 }
 
 proof fn against_same_size(x: Exact, y: Exact, digits: Int, place: Int) {
-  require x.denominator > 0, y.has_size(size(x.numerator), x.denominator, x.exponent)
+  require not x.is_root, x.denominator > 0, y.has_size(size(x.numerator), x.denominator, x.exponent)
   claim x.against(digits, place) == y.against(digits, place)
 
   zeros = max(place - x.exponent, 0)

@@ -54,7 +54,7 @@ pub proof fn nearest_is_answer(
 
 // Values of the same size compare alike with every figure that `has_answer` looks at.
 proof fn same_size(x: Exact, y: Exact, digits: Int, place: Int, precision: Int) {
-  require x.denominator > 0, y.has_size(size(x.numerator), x.denominator, x.exponent)
+  require not x.is_root, x.denominator > 0, y.has_size(size(x.numerator), x.denominator, x.exponent)
 
   spec least = pow10(precision - 1)
   claim x.against(digits, place) == y.against(digits, place)
@@ -67,7 +67,7 @@ proof fn same_size(x: Exact, y: Exact, digits: Int, place: Int, precision: Int) 
 
 // Changing a value's sign changes only its answer's sign.
 pub proof fn negated_answer(x: Exact, digits: Int, place: Int, precision: Int) {
-  require x.denominator > 0, precision >= 1, x.has_answer(digits, place, precision)
+  require not x.is_root, x.denominator > 0, precision >= 1, x.has_answer(digits, place, precision)
 
   spec negated = Exact { ..x, numerator: -x.numerator }
   claim negated.has_answer(-digits, place, precision)

@@ -60,6 +60,7 @@ proof fn scaled_quotient(
   precision: Precision,
 ) {
   require exact.numerator > 0, exact.denominator > 0, dividend < 7 * divisor, divisor < 7 * dividend
+  require not exact.is_root
   require dividend == exact.numerator * pow10(-shift), divisor == exact.denominator * pow10(shift)
 
   spec zeros = precision - Int(dividend >= divisor)

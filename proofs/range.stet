@@ -61,6 +61,7 @@ pub proof fn answer_reaches(
       if n > pow10(precision - 1) { against_larger(x, nines, place - 2, 10 * n - 5, place - 1) }
     } else {
       against_coarser(x, nines, place - 1, edge)
+      against_larger(x, 10 * n + 5, place - 1, nines, place - 1)
     }
   }
 }
@@ -73,7 +74,10 @@ pub proof fn answer_range(x: Exact, digits: Int, place: Int, precision: Int) {
   claim x.overflows(precision) == (digits != 0 and is_too_large(digits, place))
   claim x.underflows(precision) == (digits != 0 and is_too_small(digits, place))
 
-  if x.numerator == 0 {} else {
+  against_by_sign(x, size(digits), place)
+  against_by_sign(x, 10 * size(digits) - 5, place - 1)
+  against_by_sign(x, 10 * pow10(precision) - 5, 1000 - precision - 1)
+  if x.numerator != 0 {
     count = length(size(digits))
     range_by_length(digits, place, count)
     answer_reaches(x, digits, place, precision, count, 1000)
@@ -87,7 +91,9 @@ pub proof fn rounded_reaches(x: Exact, digits: Int, place: Int, count: Int) {
   claim x.reaches(place + count, count) == (size(digits) >= pow10(count))
 
   nines = 10 * pow10(count) - 5
-  if size(digits) >= pow10(count) {} else {
+  if size(digits) >= pow10(count) {
+    against_larger(x, nines, place - 1, 10 * size(digits) - 5, place - 1)
+  } else {
     against_larger(x, 10 * size(digits) + 5, place - 1, nines, place - 1)
   }
 }
