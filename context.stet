@@ -257,7 +257,9 @@ spec fn rounding_problem(exact: Exact, places: Int, precision: Int) -> Problem? 
 
   // That many places leave room for 1000 + places digits below 10^1000.
   if exact.reaches(1000, 1000 + places) { return :overflow }
-  if exact.numerator == 0 and places > 999 { return :underflow }
+
+  // They leave room for places - 999 digits below 10^-999. The only Numbers that small are zeros.
+  if places > 999 and not exact.reaches(-999, places - 999) { return :underflow }
   none
 }
 

@@ -4,7 +4,7 @@
 part proofs/ledger
 
 import ./assay { Number }
-import ./paper { size }
+import ./paper { Exact, figure, size }
 
 // The finest last place among the readings, zeros included.
 pub spec fn place(readings: [Number]) -> Int {
@@ -52,12 +52,52 @@ pub spec fn outranks(a: Number, b: Number, side: Int) -> Bool {
   order == side or (order == 0 and a.exponent <= b.exponent)
 }
 
+// Each figure is written out to the readings' place.
+pub spec fn total(readings: [Number]) -> Exact { figure(column(readings).sum(), place(readings)) }
+
+pub spec fn range(readings: [Number]) -> Exact {
+  figure(greatest(column(readings)) - least(column(readings)), place(readings))
+}
+
+pub spec fn mean(readings: [Number]) -> Exact {
+  Exact { ..total(readings), denominator: readings.size }
+}
+
+pub spec fn standard_deviation(readings: [Number]) -> Exact {
+  count = readings.size
+  Exact {
+    ..figure(squared_distances(column(readings)), place(readings)),
+    denominator: count * count * (count - 1),
+    is_root: true,
+  }
+}
+
 // Adds up the squares of the values' distances from the mean. Each distance is multiplied by the
 // count, to keep it whole.
 pub spec fn squared_distances(values: [Int]) -> Int {
   opaque
 
   count = values.size
-  total = values.sum()
-  values.sum(value => (count * value - total) * (count * value - total))
+  sum = values.sum()
+  values.sum(value => (count * value - sum) * (count * value - sum))
+}
+
+spec fn least(values: [Int]) -> Int {
+  opaque
+
+  claim values.size == 0 or values.has(result)
+  claim every value in values { result <= value }
+
+  last = values.last() else return 0
+  if values.size == 1 { last } else { min(least(values[..values.size - 1]), last) }
+}
+
+spec fn greatest(values: [Int]) -> Int {
+  opaque
+
+  claim values.size == 0 or values.has(result)
+  claim every value in values { result >= value }
+
+  last = values.last() else return 0
+  if values.size == 1 { last } else { max(greatest(values[..values.size - 1]), last) }
 }

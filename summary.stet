@@ -6,15 +6,41 @@ part of assay
 // divides by the count less one.
 pub type Statistic = total | range | mean | standard_deviation
 
+spec fn Statistic.true_value(self, readings: [Number]) -> Exact {
+  opaque
+
+  match self {
+    :total => ledger.total(readings)
+    :range => ledger.range(readings)
+    :mean => ledger.mean(readings)
+    :standard_deviation => ledger.standard_deviation(readings)
+  }
+}
+
+spec fn Statistic.fewest_readings(self) -> Int {
+  match self {
+    :total => 0
+    :range | :mean => 1
+    :standard_deviation => 2
+  }
+}
+
 // Works the statistic out from all of the readings, and rounds it once to the precision. An exact
 // one is written out to the series' place, or further if it needs more digits.
 pub fn Context.summarize(edit self, series: Series, statistic: Statistic) -> Number fails Problem {
   claim never allocates
   claim terminates
   claim never panics
+  claim if succeeds { result.fits(@precision) }
+  spec has_enough = series.readings.size >= statistic.fewest_readings()
+  claim (fails :too_few_readings) == not has_enough
+  spec exact = statistic.true_value(series.readings)
+  claim if succeeds { @has_answered(exact, result, old self) }
+  claim if fails problem and has_enough { @has_refused(exact, problem, old self) }
   claim if fails { self == old self }
 
   working = series.work_out(statistic)
+  proof paper.worked_rounds_alike(exact, working.digits, working.exponent, @precision)
   @round_once(working.digits, working.exponent)
 }
 
@@ -29,12 +55,27 @@ pub fn Context.summarize_to_places(
   claim never allocates
   claim terminates
   claim never panics
+  claim if succeeds { result.fits(@precision) }
+  spec has_enough = series.readings.size >= statistic.fewest_readings()
+  claim (fails :too_few_readings) == not has_enough
+  spec exact = statistic.true_value(series.readings)
+  claim if succeeds { @has_rounded(exact, places, result, old self) }
+  claim if fails problem and has_enough { problem == rounding_problem(exact, places, @precision) }
   claim if fails { self == old self }
 
   working = series.work_out(statistic)
   if places < -max_exponent { fail :overflow }
 
+  proof paper.worked_too_long(exact, working.digits, working.exponent, -places, @precision)
   rounded = working.to_place(-places) else fail :too_many_digits
+  proof paper.worked_rounds_to(
+    exact,
+    working.digits,
+    working.exponent,
+    rounded.coefficient,
+    -places,
+  )
+  proof rounded_problem(exact, rounded.coefficient, places, @precision)
   if rounded.coefficient.abs() >= power_of_ten(@precision) { fail :too_many_digits }
   answer = Number.new(rounded.coefficient, rounded.exponent)
   @is_inexact = @is_inexact | rounded.is_inexact
@@ -42,7 +83,17 @@ pub fn Context.summarize_to_places(
 }
 
 fn Series.work_out(self, statistic: Statistic) -> Working fails Problem {
-  claim if succeeds { result.is_bounded() }
+  spec exact = statistic.true_value(@readings)
+  claim if @readings.size < statistic.fewest_readings() {
+    fails :too_few_readings
+  } else {
+    succeeds
+  }
+
+  claim if succeeds {
+    result.is_bounded() and exact.is_worked_to(result.digits, result.exponent)
+  }
+
   claim never panics
   claim terminates
 
@@ -51,7 +102,17 @@ fn Series.work_out(self, statistic: Statistic) -> Working fails Problem {
     :range if @count >= 1 => Working { digits: @tally.greatest - @tally.least, exponent: @place }
     :mean if @count >= 1 => workings.quotient(@tally.sum, @count, @place)
     :standard_deviation if @count >= 2 => {
-      workings.square_root(@tally.scatter(@count), @count * (@count - 1), @place)
+      scatter = @tally.scatter(@count)
+      pairs = @count * (@count - 1)
+      root = workings.square_root(scatter, pairs, @place)
+      proof workings.factor_cancels(
+        ledger.standard_deviation(@readings),
+        scatter.value(),
+        pairs,
+        @count,
+        root,
+      )
+      root
     }
     :range | :mean | :standard_deviation => fail :too_few_readings
   }

@@ -6,7 +6,7 @@ part proofs/workings
 
 import ./assay { Coefficient, Count, Exponent, max_precision }
 import ./digits { power_of_ten, wide_power_of_ten }
-import ./paper { size }
+import ./paper { Exact, figure, size }
 import ./rounding { Rounded, odd_if }
 import ./wide { Wide }
 
@@ -24,6 +24,8 @@ const long_enough: i128 = 10_000_000_000_000_000_000
 // Works out sum / count * 10^place.
 internal fn quotient(sum: i128, count: Count, place: Exponent) -> Working {
   proved require count > 0, size(sum) <= pow10(36)
+  spec exact = Exact { ..figure(sum, place), denominator: count }
+  claim exact.is_worked_to(result.digits, result.exponent)
   claim result.is_bounded()
   claim never panics
   claim terminates
@@ -32,13 +34,16 @@ internal fn quotient(sum: i128, count: Count, place: Exponent) -> Working {
   while dividend % count != 0 and dividend < long_enough * count {
     invariant place - 28 <= exponent <= place and dividend <= pow10(36)
     invariant dividend == size(sum) * pow10(place - exponent)
+    invariant exponent == place or dividend % count != 0 or dividend / count % 10 != 0
     decreases exponent - place + 28
 
+    proof last_digit_is_needed(dividend, count)
     prove pow10(place - exponent) <= dividend < pow10(28)
     dividend *= 10
     exponent -= 1
   }
 
+  proof quotient_is_between(exact, dividend, exponent)
   magnitude = odd_if(dividend / count, dividend % count != 0)
   Working { digits: if sum < 0 { -magnitude } else { magnitude }, exponent }
 }
@@ -46,6 +51,7 @@ internal fn quotient(sum: i128, count: Count, place: Exponent) -> Working {
 // Works out the square root of top / bottom, times 10^place. The root is less than 10^28.
 internal fn square_root(top: Wide, bottom: Int, place: Exponent) -> Working {
   proved require 0 < bottom <= pow10(18), 0 <= top.value() < pow10(56) * bottom
+  claim root_of(top.value(), bottom, place).is_worked_to(result.digits, result.exponent)
   claim result.is_bounded()
   claim never panics
   claim terminates
@@ -56,6 +62,7 @@ internal fn square_root(top: Wide, bottom: Int, place: Exponent) -> Working {
     invariant place - 28 <= exponent <= place and root < pow10(28)
     invariant scaled.value() == top.value() * pow10(2 * (place - exponent))
     invariant is_between(root, root + 1, scaled.value(), bottom)
+    invariant exponent == place or root * root * bottom < scaled.value() or root % 10 != 0
     decreases exponent - place + 28
 
     proof square_bound(root + 1, pow10(19), bottom)
@@ -67,7 +74,12 @@ internal fn square_root(top: Wide, bottom: Int, place: Exponent) -> Working {
     root = whole_root(scaled, bottom, 10 * root, 10 * root + 10)
   }
 
+  proof root_is_between(top.value(), bottom, place, scaled.value(), root, exponent)
   Working { digits: odd_if(root, falls_short(root, scaled, bottom)), exponent }
+}
+
+spec fn root_of(top: Int, bottom: Int, place: Int) -> Exact {
+  Exact { ..figure(top, place), denominator: bottom, is_root: true }
 }
 
 // The square root of top / bottom is in low..high.
@@ -108,8 +120,18 @@ fn whole_root(top: Wide, bottom: Int, from: i128, to: i128) -> i128 {
 // Rounds it, or adds zeros, to end at 10^place. It returns none if no precision has room for that.
 internal fn Working.to_place(self, place: Int) -> Rounded? {
   proved require @is_bounded(), place <= 999
+  spec exact = figure(@digits, @exponent)
+  claim if result is some(rounded) {
+    rounded.exponent == place
+      and exact.rounds_to(rounded.coefficient, place)
+      and rounded.is_inexact == not exact.equals(rounded.coefficient, place)
+  } else {
+    exact.reaches(place + 18, 18)
+  }
+
   claim never panics
 
+  proof far_from_place(@digits, @exponent, place)
   if @digits == 0 {
     return Rounded { coefficient: 0, exponent: place, is_inexact: false }
   }
@@ -125,6 +147,7 @@ internal fn Working.to_place(self, place: Int) -> Rounded? {
   top = try @digits.abs().checked_mul(power_of_ten(max(-dropped, 0)))
   unit = wide_power_of_ten(max(dropped, 0))
   nearest = nearest_quotient(top, unit)
+  proof nearest_at_place(@digits, @exponent, place, top, unit, nearest)
   if nearest >= power_of_ten(max_precision) { return none }
 
   unsigned = Rounded { coefficient: Int(nearest), exponent: place, is_inexact: top % unit != 0 }

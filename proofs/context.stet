@@ -1,4 +1,4 @@
-// Lemmas for the proofs in context.stet.
+// Lemmas for the proofs in context.stet and summary.stet.
 
 part of assay
 
@@ -78,6 +78,9 @@ proof fn rounding_problems(number: Number, digits: Int, places: Int, precision: 
   claim exact.reaches(precision - places, precision) == (size(digits) >= pow10(precision))
   claim exact.reaches(1000, 1000 + places) == paper.is_too_large(digits, -places)
   claim paper.is_too_small(digits, -places) == (number.coefficient == 0 and places > 999)
+  claim if places > 999 {
+    exact.reaches(-999, places - 999) == (number.coefficient != 0)
+  }
 
   x = figure(number.coefficient, number.exponent)
   if places > 999 {
@@ -89,4 +92,19 @@ proof fn rounding_problems(number: Number, digits: Int, places: Int, precision: 
       paper.against_larger(x, 10 * least - 5, -places - 1, least, -places)
     }
   }
+}
+
+// The same goes for a value of any size.
+proof fn rounded_problem(x: Exact, digits: Int, places: Int, precision: Precision) {
+  require x.denominator > 0, places >= -999, x.rounds_to(digits, -places)
+  claim if size(digits) >= pow10(precision) {
+    rounding_problem(x, places, precision) is some(:too_many_digits)
+  } else {
+    rounding_problem(x, places, precision) == holding_problem(figure(digits, -places))
+  }
+
+  pow10_grows(precision, 18)
+  paper.rounded_reaches(x, digits, -places, precision)
+  paper.rounded_reaches(x, digits, -places, 1000 + places)
+  if places > 999 { paper.rounded_reaches(x, digits, -places, places - 999) }
 }

@@ -6,3 +6,119 @@ proof fn square_bound(root: Int, most: Int, bottom: Int) {
   require 0 <= root <= most, 0 < bottom <= pow10(18)
   claim 0 <= root * root * bottom <= most * most * pow10(18)
 }
+
+// The value's size is `whole` units of 10^place, and a part of one unless `is_exact`.
+spec fn has_whole_part(x: Exact, whole: Int, place: Int, is_exact: Bool) -> Bool {
+  x.against(whole - 1, place) > 0
+    and x.against(whole, place) == Int(not is_exact)
+    and x.against(whole + 1, place) < 0
+    and x.against(whole + 2, place) < 0
+}
+
+// If bringing down a zero ends a division, the digit that it gives isn't a zero.
+proof fn last_digit_is_needed(dividend: Int, count: Int) {
+  require dividend >= 0, count > 0, dividend % count != 0
+  claim dividend * 10 % count != 0 or dividend * 10 / count % 10 != 0
+
+  whole = dividend * 10 / count
+  if dividend * 10 % count == 0 and whole % 10 == 0 { prove dividend == whole / 10 * count }
+}
+
+proof fn quotient_is_between(x: Exact, dividend: Int, place: Int) {
+  require not x.is_root, x.denominator > 0, place <= x.exponent
+  require dividend == size(x.numerator) * pow10(x.exponent - place)
+
+  spec whole = dividend / x.denominator
+  claim has_whole_part(x, whole, place, dividend % x.denominator == 0)
+  claim if dividend >= pow10(19) * x.denominator { whole >= pow10(19) }
+  claim if x.numerator != 0 and dividend % x.denominator == 0 { whole > 0 }
+
+  paper.against_at(x, whole - 1, place, place)
+  paper.against_at(x, whole, place, place)
+  paper.against_at(x, whole + 1, place, place)
+  paper.against_at(x, whole + 2, place, place)
+}
+
+proof fn root_is_between(top: Int, bottom: Int, place: Int, scaled: Int, root: Int, exponent: Int) {
+  require top >= 0, bottom > 0, exponent <= place, is_between(root, root + 1, scaled, bottom)
+  require scaled == top * pow10(2 * (place - exponent))
+
+  spec x = root_of(top, bottom, place)
+  claim has_whole_part(x, root, exponent, root * root * bottom == scaled)
+
+  pow10_of_sum(place - exponent, place - exponent)
+  paper.root_against_at(x, root, exponent, exponent)
+  paper.root_against_at(x, root + 1, exponent, exponent)
+  paper.against_larger(x, root - 1, exponent, root, exponent)
+  paper.against_larger(x, root + 1, exponent, root + 2, exponent)
+}
+
+// A factor that's both above and below the line makes no difference to a root's working.
+internal proof fn factor_cancels(x: Exact, top: Int, bottom: Int, factor: Int, working: Working) {
+  require top >= 0, factor > 0, x == root_of(factor * top, factor * bottom, x.exponent)
+  require root_of(top, bottom, x.exponent).is_worked_to(working.digits, working.exponent)
+  claim x.is_worked_to(working.digits, working.exponent)
+
+  n = size(working.digits)
+  against_without_factor(top, bottom, factor, x.exponent, n - 1, working.exponent)
+  against_without_factor(top, bottom, factor, x.exponent, n, working.exponent)
+  against_without_factor(top, bottom, factor, x.exponent, n + 1, working.exponent)
+}
+
+proof fn against_without_factor(
+  top: Int,
+  bottom: Int,
+  factor: Int,
+  exponent: Int,
+  digits: Int,
+  place: Int,
+) {
+  require top >= 0, factor > 0
+  claim root_of(factor * top, factor * bottom, exponent).against(digits, place)
+    == root_of(top, bottom, exponent).against(digits, place)
+
+  scale = pow10(exponent - place)
+  unfold root_of(factor * top, factor * bottom, exponent).against(digits, place)
+  unfold root_of(top, bottom, exponent).against(digits, place)
+  scaling_keeps_order(
+    top * scale * scale,
+    paper.signed_square(digits * pow10(place - exponent)) * bottom,
+    factor,
+  )
+}
+
+// These are the cases in which rounding to a place needs no division.
+proof fn far_from_place(long: Int, exponent: Int, place: Int) {
+  require size(long) < pow10(37)
+
+  spec x = figure(long, exponent)
+  spec top = size(long) * pow10(max(exponent - place, 0))
+  claim if long == 0 or place - exponent > 37 {
+    x.rounds_to(0, place) and x.equals(0, place) == (long == 0)
+  }
+
+  claim if (place <= exponent and top >= pow10(18)) or (long != 0 and exponent - place > 18) {
+    x.reaches(place + 18, 18)
+  }
+
+  unit = pow10(place - exponent)
+  prove x.has_size(top, unit, place)
+  if place - exponent > 37 { pow10_grows(38, place - exponent) }
+  if exponent - place > 18 { pow10_grows(18, exponent - place) }
+  if long == 0 or place - exponent > 37 { paper.nearest_rounds(x, top, unit, place, 0) }
+  paper.against_fraction(x, top, unit, place, 10 * pow10(18) - 5, 1)
+}
+
+proof fn nearest_at_place(long: Int, exponent: Int, place: Int, top: Int, unit: Int, nearest: Int) {
+  require top == size(long) * pow10(max(exponent - place, 0)),
+    unit == pow10(max(place - exponent, 0))
+  require nearest >= 0, paper.is_nearest(nearest, top, unit)
+
+  spec x = figure(long, exponent)
+  spec signed = if long < 0 { -nearest } else { nearest }
+  claim x.rounds_to(signed, place) and x.equals(signed, place) == (top == nearest * unit)
+  claim x.reaches(place + 18, 18) == (nearest >= pow10(18))
+
+  paper.nearest_rounds(x, top, unit, place, signed)
+  paper.rounded_reaches(x, signed, place, 18)
+}
