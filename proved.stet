@@ -1,6 +1,7 @@
 // Laws that no one function's claims can state.
 
 import ./assay { Context, Number, Precision }
+import ./ledger
 import ./notation
 import ./paper { Exact, size }
 
@@ -171,4 +172,30 @@ pub proof fn one_nearest(x: Exact, digits: Int, other: Int, place: Int) {
   if low < high {
     paper.against_larger(x, 10 * low + 5, place - 1, 10 * high - 5, place - 1)
   }
+}
+
+// A series' claims speak only of its list of readings, which `add` and `join` append to. Reordering
+// that list changes no true value, so by the two laws above it changes no figure, zero or flag.
+pub proof fn order_changes_no_figure(a: [Number], b: [Number]) {
+  require is_permutation(a, b)
+  claim a.size == b.size and ledger.fits(ledger.column(a)) == ledger.fits(ledger.column(b))
+  claim ledger.total(a) == ledger.total(b) and ledger.mean(a) == ledger.mean(b)
+  claim ledger.range(a) == ledger.range(b)
+  claim ledger.standard_deviation(a) == ledger.standard_deviation(b)
+
+  permutation_size(a, b)
+  ledger.reordered_column(a, b)
+  ledger.reordered_values(ledger.column(a), ledger.column(b))
+}
+
+// Nor does it change which reading is the lowest or the highest, down to its zeros.
+pub proof fn order_changes_no_extreme(x: Number, a: [Number], y: Number, b: [Number], side: Int) {
+  require is_permutation(a, b), size(side) == 1
+  require ledger.is_extreme(x, a, side), ledger.is_extreme(y, b, side)
+  claim x == y
+
+  prove ledger.outranks(x, y, side) and ledger.outranks(y, x, side)
+
+  ledger.outranks_at(x, y, side, min(x.exponent, y.exponent))
+  ledger.outranks_at(y, x, side, min(x.exponent, y.exponent))
 }

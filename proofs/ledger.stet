@@ -88,3 +88,28 @@ pub proof fn joined_extreme(x: Number, a: [Number], y: Number, b: [Number], side
     prove every other in a { outranks(y, other, side) } by { outranking_carries(y, x, other, side) }
   }
 }
+
+pub proof fn reordered_column(a: [Number], b: [Number]) {
+  require is_permutation(a, b)
+  claim place(a) == place(b) and is_permutation(column(a), column(b))
+
+  permutation_size(a, b)
+  prove every reading in a { b.has(reading) }
+  prove every reading in b { a.has(reading) }
+  prove place(a) == place(b)
+  last = place(a)
+  permutation_map(a, b, reading => written_out(reading, last))
+}
+
+pub proof fn reordered_values(a: [Int], b: [Int]) {
+  require is_permutation(a, b)
+  claim fits(a) == fits(b) and greatest(a) == greatest(b) and least(a) == least(b)
+  claim a.sum() == b.sum() and squared_distances(a) == squared_distances(b)
+
+  permutation_size(a, b)
+  prove every value in a { b.has(value) }
+  prove every value in b { a.has(value) }
+  prove a.sum() == b.sum()
+  (count, sum) = (a.size, a.sum())
+  permutation_sum(a, b, value => (count * value - sum) * (count * value - sum))
+}
