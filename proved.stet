@@ -83,7 +83,6 @@ pub proof fn nothing_is_nearer(
   hundredth = x.denominator * pow10(place - 2 - lowest)
   other = size(rival) * x.denominator * pow10(rival_place - lowest)
   prove pow10(place - lowest) == 100 * pow10(place - 2 - lowest)
-  distance_by_sizes(x, rival, rival_place, lowest)
   prove distance(x, digits, place, lowest) == size(value - 100 * n * hundredth)
   paper.against_at(x, n, place, lowest)
   if not x.equals(digits, place) {
@@ -100,18 +99,6 @@ pub proof fn nothing_is_nearer(
       prove other <= (100 * least - 10) * hundredth
     }
   }
-}
-
-proof fn distance_by_sizes(x: Exact, digits: Int, place: Int, base: Int) {
-  spec apart = size(
-    size(x.numerator) * pow10(x.exponent - base)
-      - size(digits) * x.denominator * pow10(place - base)
-  )
-
-  require x.denominator > 0
-
-  claim distance(x, digits, place, base) >= apart
-  claim if x.has_sign_of(digits) { distance(x, digits, place, base) == apart }
 }
 
 // It leaves no choice of digits or of trailing zeros.
@@ -183,7 +170,6 @@ pub proof fn order_changes_no_figure(a: [Number], b: [Number]) {
   claim ledger.range(a) == ledger.range(b)
   claim ledger.standard_deviation(a) == ledger.standard_deviation(b)
 
-  permutation_size(a, b)
   ledger.reordered_column(a, b)
   ledger.reordered_values(ledger.column(a), ledger.column(b))
 }
@@ -193,9 +179,4 @@ pub proof fn order_changes_no_extreme(x: Number, a: [Number], y: Number, b: [Num
   require is_permutation(a, b), size(side) == 1
   require ledger.is_extreme(x, a, side), ledger.is_extreme(y, b, side)
   claim x == y
-
-  prove ledger.outranks(x, y, side) and ledger.outranks(y, x, side)
-
-  ledger.outranks_at(x, y, side, min(x.exponent, y.exponent))
-  ledger.outranks_at(y, x, side, min(x.exponent, y.exponent))
 }

@@ -49,9 +49,6 @@ inline fn Series.of(reading: Number) -> Series {
   claim result.readings == [reading]
   claim never panics
 
-  prove ledger.place([reading]) == reading.exponent
-  prove ledger.column([reading]) == [reading.coefficient]
-
   Series {
     count: 1,
     place: reading.exponent,

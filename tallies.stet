@@ -74,10 +74,7 @@ internal inline fn Tally.padded(self, zeros: Int) -> Tally? {
   proof scaled_span(@values(), @least, @greatest, zeros)
 
   largest = max(-@least, @greatest)
-  if zeros == 0 or largest == 0 {
-    proof unchanged_by_scaling(@values(), pow10(zeros))
-    return self
-  }
+  if zeros == 0 or largest == 0 { return self }
 
   if zeros > max_reading_digits { return none }
   if largest >= wide_power_of_ten(max_reading_digits - zeros) { return none }
@@ -105,7 +102,6 @@ internal inline fn Tally.plus(self, other: Tally) -> Tally {
     @values() + other.values(),
     max(max(-@least, @greatest), max(-other.least, other.greatest)),
   )
-  prove sum_of_squares(@values() + other.values()) == @squares.value() + other.squares.value()
   Tally {
     least: min(@least, other.least),
     greatest: max(@greatest, other.greatest),
@@ -125,7 +121,6 @@ internal fn Tally.scatter(self, count: Count) -> Wide {
   proof sums_are_bounded(@values(), max(-@least, @greatest))
   proof distances_from_sums(@values())
   proof mul_monotonic(@squares.value(), count * pow10(54), count)
-  prove count * count <= pow10(18)
 
   @squares.times(count).minus(Wide.square(@sum))
 }

@@ -33,11 +33,9 @@ internal fn quotient(sum: i128, count: Count, place: Exponent) -> Working {
   var dividend = sum.abs(), exponent = place
   while dividend % count != 0 and dividend < long_enough * count {
     invariant place - 28 <= exponent <= place and dividend <= pow10(36)
-    invariant dividend == size(sum) * pow10(place - exponent)
     invariant exponent == place or dividend % count != 0 or dividend / count % 10 != 0
     decreases exponent - place + 28
 
-    proof last_digit_is_needed(dividend, count)
     prove pow10(place - exponent) <= dividend < pow10(28)
     dividend *= 10
     exponent -= 1
@@ -66,8 +64,6 @@ internal fn square_root(top: Wide, bottom: Int, place: Exponent) -> Working {
     decreases exponent - place + 28
 
     proof square_bound(root + 1, pow10(19), bottom)
-    prove top.value() >= 1
-    prove pow10(2 * (place - exponent)) <= scaled.value() < pow10(56)
     prove pow10(2 * (place - exponent + 1)) == 100 * pow10(2 * (place - exponent))
     scaled = scaled.times(100)
     exponent -= 1
@@ -91,8 +87,6 @@ fn falls_short(root: i128, top: Wide, bottom: Int) -> Bool {
   proved require 0 < bottom <= pow10(18), 0 <= root <= pow10(28)
   claim result == (root * root * bottom < top.value())
   claim never panics
-
-  proof square_bound(root, pow10(28), bottom)
 
   Wide.square(root).times(bottom).is_below(top)
 }

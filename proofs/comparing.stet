@@ -33,11 +33,8 @@ pub proof fn root_against_at(x: Exact, digits: Int, place: Int, base: Int) {
 
   finer = min(place, x.exponent)
   more = pow10(finer - base)
-  unfold x.against(digits, place)
   pow10_of_sum(x.exponent - finer, finer - base)
   pow10_of_sum(place - finer, finer - base)
-  prove pow10(x.exponent - finer) == pow10(x.exponent - place)
-  prove pow10(place - finer) == pow10(place - x.exponent)
   squares_scale(
     size(x.numerator),
     x.denominator,
@@ -54,11 +51,7 @@ proof fn squares_scale(top: Int, bottom: Int, a: Int, b: Int, more: Int, long_a:
   claim order(top * long_a * long_a, signed_square(long_b) * bottom)
     == order(top * a * a, signed_square(b) * bottom)
 
-  prove size(long_b) == size(b) * more
   prove signed_square(long_b) * bottom == signed_square(b) * bottom * (more * more)
-  prove top * long_a * long_a == top * a * a * (more * more)
-
-  scaling_keeps_order(top * a * a, signed_square(b) * bottom, more * more)
 }
 
 // Where either side isn't above zero, the signs settle it.
@@ -67,12 +60,6 @@ pub proof fn against_by_sign(x: Exact, digits: Int, place: Int) {
   claim if digits <= 0 or x.numerator == 0 {
     x.against(digits, place) == order(size(x.numerator), digits)
   }
-
-  unfold x.against(digits, place)
-  unfold x.against(0, place)
-  prove x.against(0, place) == order(size(x.numerator), 0)
-  against_more_digits(x, digits, 0, place)
-  against_more_digits(x, 0, digits, place)
 }
 
 proof fn against_more_digits(x: Exact, low: Int, high: Int, place: Int) {
@@ -103,7 +90,6 @@ pub proof fn against_padded(x: Exact, digits: Int, place: Int, zeros: Int) {
   base = min(place - zeros, x.exponent)
   pow10_of_sum(zeros, place - zeros - base)
   if x.is_root {
-    prove digits * pow10(zeros) * pow10(place - zeros - base) == digits * pow10(place - base)
     root_against_at(x, digits, place, base)
     root_against_at(x, digits * pow10(zeros), place - zeros, base)
   } else {
@@ -122,10 +108,8 @@ pub proof fn against_larger(x: Exact, low: Int, low_place: Int, high: Int, high_
   }
 
   place = min(low_place, high_place)
-  prove pow10(high_place - place) == pow10(high_place - low_place)
   against_padded(x, low, low_place, low_place - place)
   against_padded(x, high, high_place, high_place - place)
-  prove pow10(low_place - place) == pow10(low_place - high_place)
   against_more_digits(x, low * pow10(low_place - place), high * pow10(high_place - place), place)
 }
 

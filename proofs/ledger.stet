@@ -32,12 +32,8 @@ pub proof fn joined_column(a: [Number], b: [Number]) {
   claim column(a + b)
     == scaled(column(a), pow10(place(a) - last)) + scaled(column(b), pow10(place(b) - last))
 
-  prove every reading in a { place(a + b) <= reading.exponent }
-  prove every reading in b { place(a + b) <= reading.exponent }
-  prove place(a + b) == last
   column_further(a, last)
   column_further(b, last)
-  prove column_to(a + b, last) == column_to(a, last) + column_to(b, last)
 }
 
 // Two readings can be ranked at any place that both reach.
@@ -48,10 +44,8 @@ pub proof fn outranks_at(a: Number, b: Number, side: Int, last: Int) {
   claim outranks(a, b, side) == (order == side or (order == 0 and a.exponent <= b.exponent))
 
   finer = min(a.exponent, b.exponent)
-  unfold outranks(a, b, side)
   written_further(a, finer, last)
   written_further(b, finer, last)
-  scaling_keeps_order(written_out(a, finer), written_out(b, finer), pow10(finer - last))
 }
 
 proof fn outranking_carries(a: Number, b: Number, c: Number, side: Int) {
@@ -59,6 +53,8 @@ proof fn outranking_carries(a: Number, b: Number, c: Number, side: Int) {
   claim outranks(a, c, side)
 
   last = min(a.exponent, min(b.exponent, c.exponent))
+
+  // At a place that all three reach, they're whole numbers in that order.
   outranks_at(a, b, side, last)
   outranks_at(b, c, side, last)
   outranks_at(a, c, side, last)
@@ -82,6 +78,8 @@ pub proof fn joined_extreme(x: Number, a: [Number], y: Number, b: [Number], side
   written_further(y, place(b), last)
   outranks_at(x, y, side, last)
   outranks_at(y, x, side, last)
+
+  // The winner outranks the other list by way of that list's own extreme.
   if outranks(x, y, side) {
     prove every other in b { outranks(x, other, side) } by { outranking_carries(x, y, other, side) }
   } else {
@@ -93,12 +91,7 @@ pub proof fn reordered_column(a: [Number], b: [Number]) {
   require is_permutation(a, b)
   claim place(a) == place(b) and is_permutation(column(a), column(b))
 
-  permutation_size(a, b)
-  prove every reading in a { b.has(reading) }
-  prove every reading in b { a.has(reading) }
   prove place(a) == place(b)
-  last = place(a)
-  permutation_map(a, b, reading => written_out(reading, last))
 }
 
 pub proof fn reordered_values(a: [Int], b: [Int]) {

@@ -76,7 +76,6 @@ pub proof fn answer_range(x: Exact, digits: Int, place: Int, precision: Int) {
 
   against_by_sign(x, size(digits), place)
   against_by_sign(x, 10 * size(digits) - 5, place - 1)
-  against_by_sign(x, 10 * pow10(precision) - 5, 1000 - precision - 1)
   if x.numerator != 0 {
     count = length(size(digits))
     range_by_length(digits, place, count)

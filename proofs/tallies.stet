@@ -13,10 +13,7 @@ proof fn sums_are_bounded(values: [Int], largest: Int) {
   prove size(values.sum()) <= values.size * largest
   prove 0 <= sum_of_squares(values) <= values.size * (largest * largest)
 
-  mul_monotonic(values.size, pow10(9), largest)
-  mul_monotonic(values.size, pow10(9), largest * largest)
   mul_monotonic(largest * largest, pow10(54), values.size)
-  within_limits(largest, values.sum(), sum_of_squares(values))
 }
 
 proof fn within_limits(largest: Int, sum: Int, squares: Int) {
@@ -38,13 +35,7 @@ proof fn scaling_fits(least: Int, greatest: Int, sum: Int, squares: Int, zeros: 
   claim 0 <= squares * scale <= squares * scale * scale <= pow10(63)
 
   room_for_zeros(largest, zeros)
-  scaling_keeps_order(-least, greatest, scale)
-  scaling_keeps_order(least, greatest, scale)
-  prove max(-(least * scale), greatest * scale) == largest * scale
-  mul_monotonic(size(sum), pow10(9) * largest, scale)
-  mul_monotonic(squares, pow10(9) * largest * largest, scale * scale)
   within_limits(largest * scale, sum * scale, squares * scale * scale)
-  mul_monotonic(1, scale, squares * scale)
 }
 
 proof fn scaled_sums(values: [Int], scale: Int) {
@@ -61,7 +52,6 @@ proof fn scaled_span(values: [Int], least: Int, greatest: Int, zeros: Int) {
   claim spans(scaled(values, scale), least * scale, greatest * scale)
   claim fits(scaled(values, scale)) == (max(-least, greatest) < pow10(27 - zeros))
 
-  prove every value in values { least * scale <= value * scale <= greatest * scale }
   room_for_zeros(least, zeros)
   room_for_zeros(greatest, zeros)
 }
@@ -69,14 +59,6 @@ proof fn scaled_span(values: [Int], least: Int, greatest: Int, zeros: Int) {
 proof fn room_for_zeros(value: Int, zeros: Int) {
   require zeros >= 0
   claim (size(value * pow10(zeros)) < pow10(27)) == (size(value) < pow10(27 - zeros))
-
-  if zeros <= 27 { pow10_of_sum(27 - zeros, zeros) } else { pow10_grows(27, zeros) }
-  scaling_keeps_order(size(value), pow10(27 - zeros), pow10(zeros))
-}
-
-proof fn unchanged_by_scaling(values: [Int], scale: Int) {
-  require scale == 1 or spans(values, 0, 0)
-  claim scaled(values, scale) == values
 }
 
 proof fn squares_expand(values: [Int], count: Int, total: Int) {
@@ -95,6 +77,5 @@ proof fn distances_from_sums(values: [Int]) {
   spec scatter = values.size * sum_of_squares(values) - values.sum() * values.sum()
   claim ledger.squared_distances(values) == values.size * scatter and scatter >= 0
 
-  unfold ledger.squared_distances(values)
   squares_expand(values, values.size, values.sum())
 }

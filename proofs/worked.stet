@@ -20,7 +20,6 @@ proof fn worked_against(x: Exact, long: Int, exponent: Int, digits: Int, place: 
   claim x.against(digits, place) != 0 or x.against(size(long), exponent) == 0
 
   n = size(long)
-  unfold figure(long, exponent).against(digits, place)
   if x.against(n, exponent) == 0 {
     if digits * pow10(place - exponent) <= n * pow10(exponent - place) {
       against_larger(x, digits, place, n, exponent)
@@ -30,7 +29,6 @@ proof fn worked_against(x: Exact, long: Int, exponent: Int, digits: Int, place: 
       against_larger(x, n, exponent, digits, place)
     }
   } else {
-    odd_stands_apart(n, exponent, digits, place)
     if digits * pow10(place - exponent) < n * pow10(exponent - place) {
       against_larger(x, digits, place, n - 1, exponent)
     } else {
@@ -44,12 +42,6 @@ proof fn odd_stands_apart(n: Int, exponent: Int, digits: Int, place: Int) {
 
   spec mark = digits * pow10(place - exponent)
   claim mark <= (n - 1) * pow10(exponent - place) or mark >= (n + 1) * pow10(exponent - place)
-
-  if place > exponent {
-    prove mark == 10 * (digits * pow10(place - exponent - 1))
-  } else {
-    mul_monotonic(1, pow10(exponent - place), n - 1)
-  }
 }
 
 // So they round alike to any place that leaves 18 digits at most.
@@ -70,7 +62,6 @@ pub proof fn worked_too_long(x: Exact, long: Int, exponent: Int, place: Int, pre
     x.reaches(place + precision, precision)
   }
 
-  pow10_grows(precision, 18)
   worked_against(x, long, exponent, 10 * pow10(18) - 5, place - 1)
   against_larger(x, 10 * pow10(precision) - 5, place - 1, 10 * pow10(18) - 5, place - 1)
 }
@@ -89,7 +80,6 @@ proof fn worked_answer(
   claim x.equals(digits, place) == figure(long, exponent).equals(digits, place)
 
   pow10_grows(precision, 18)
-  pow10_grows(precision - 1, 17)
   worked_rounds_to(x, long, exponent, digits, place)
   worked_against(x, long, exponent, 100 * pow10(precision - 1) - 5, place - 2)
   if x.equals(digits, place) {
@@ -124,7 +114,6 @@ pub proof fn worked_rounds_alike(x: Exact, long: Int, exponent: Int, precision: 
 
   against_by_sign(x, size(long), exponent)
   against_by_sign(x, size(long) - 1, exponent)
-  pow10_grows(precision, 18)
   worked_against(x, long, exponent, 10 * pow10(precision) - 5, 1000 - precision - 1)
   worked_against(x, long, exponent, 10 * pow10(precision) - 5, -999 - precision - 1)
 }

@@ -15,15 +15,6 @@ spec fn has_whole_part(x: Exact, whole: Int, place: Int, is_exact: Bool) -> Bool
     and x.against(whole + 2, place) < 0
 }
 
-// If bringing down a zero ends a division, the digit that it gives isn't a zero.
-proof fn last_digit_is_needed(dividend: Int, count: Int) {
-  require dividend >= 0, count > 0, dividend % count != 0
-  claim dividend * 10 % count != 0 or dividend * 10 / count % 10 != 0
-
-  whole = dividend * 10 / count
-  if dividend * 10 % count == 0 and whole % 10 == 0 { prove dividend == whole / 10 * count }
-}
-
 proof fn quotient_is_between(x: Exact, dividend: Int, place: Int) {
   require not x.is_root, x.denominator > 0, place <= x.exponent
   require dividend == size(x.numerator) * pow10(x.exponent - place)
@@ -32,11 +23,6 @@ proof fn quotient_is_between(x: Exact, dividend: Int, place: Int) {
   claim has_whole_part(x, whole, place, dividend % x.denominator == 0)
   claim if dividend >= pow10(19) * x.denominator { whole >= pow10(19) }
   claim if x.numerator != 0 and dividend % x.denominator == 0 { whole > 0 }
-
-  paper.against_at(x, whole - 1, place, place)
-  paper.against_at(x, whole, place, place)
-  paper.against_at(x, whole + 1, place, place)
-  paper.against_at(x, whole + 2, place, place)
 }
 
 proof fn root_is_between(top: Int, bottom: Int, place: Int, scaled: Int, root: Int, exponent: Int) {
@@ -78,8 +64,6 @@ proof fn against_without_factor(
     == root_of(top, bottom, exponent).against(digits, place)
 
   scale = pow10(exponent - place)
-  unfold root_of(factor * top, factor * bottom, exponent).against(digits, place)
-  unfold root_of(top, bottom, exponent).against(digits, place)
   scaling_keeps_order(
     top * scale * scale,
     paper.signed_square(digits * pow10(place - exponent)) * bottom,
@@ -102,7 +86,6 @@ proof fn far_from_place(long: Int, exponent: Int, place: Int) {
   }
 
   unit = pow10(place - exponent)
-  prove x.has_size(top, unit, place)
   if place - exponent > 37 { pow10_grows(38, place - exponent) }
   if exponent - place > 18 { pow10_grows(18, exponent - place) }
   if long == 0 or place - exponent > 37 { paper.nearest_rounds(x, top, unit, place, 0) }
@@ -120,5 +103,4 @@ proof fn nearest_at_place(long: Int, exponent: Int, place: Int, top: Int, unit: 
   claim x.reaches(place + 18, 18) == (nearest >= pow10(18))
 
   paper.nearest_rounds(x, top, unit, place, signed)
-  paper.rounded_reaches(x, signed, place, 18)
 }
