@@ -1,5 +1,5 @@
 # assay
-Decimal floating-point arithmetic for laboratory weighings. It gets the figures that a technician would get on paper: trailing zeros are kept, each operation is rounded once with ties going to the even digit, and a flag says whether rounding has changed a value.
+Decimal floating-point arithmetic for laboratory weighings. It gets the figures that a technician would get on paper: trailing zeros are kept, each operation is rounded once with ties going to the even digit, and a flag says whether rounding has changed a value. A series gives the mean and spread of replicates in the same way.
 
 Add it to your project with `stet add PATH/TO/THIS/FOLDER lab/assay`.
 
@@ -39,23 +39,57 @@ demo/main.stet is a small worksheet to start from. Build and run it with `stet b
 | `context.parse(text)` | Reads text of any length, and rounds it to the precision. |
 | `context.is_inexact`, `context.clear_inexact()` | Reads and lowers the flag. Dropping zeros doesn't raise it. |
 
-A call that fails leaves the flag and the precision alone, and gives a `Problem`:
+A call that fails leaves the flag, the precision and any series alone, and gives a `Problem`:
 
 | Problem | When |
 |-|-|
 | `malformed` | The text isn't a number. |
-| `too_many_digits` | `Number.parse` or `Number.new` is given over 18 digits, or the precision has no room for what `round` would give. |
+| `too_many_digits` | `Number.parse` or `Number.new` is given over 18 digits, the precision has no room for what `round` or `summarize_to_places` would give, or a series' reading wouldn't fit in 27 digits. |
 | `overflow` | The rounded result's size is 1e1000 or more. |
 | `underflow` | It's less than 1e-999, and isn't zero. |
 | `division_by_zero` | The divisor is zero, even in 0 / 0. |
+| `too_many_readings` | A series would have over 1,000,000,000 readings. This comes before `too_many_digits`. |
+| `too_few_readings` | An empty series is asked for anything but its count or its total, which are 0, or one reading is asked for its standard deviation. |
 
-A zero's exponent stays from -999 to 999. Beyond that, the calls that promise exact places (`Number.parse`, `Number.new` and `round`) report `overflow` or `underflow`. The others stop at the limit, with no error and no flag.
+A zero's exponent stays from -999 to 999. Beyond that, the calls that promise exact places (`Number.parse`, `Number.new`, `round` and `summarize_to_places`) report `overflow` or `underflow`. The others stop at the limit, with no error and no flag.
+
+## A series of readings
+A running total that's kept with `add` is rounded at every step. A `Series` takes its readings exactly, so each figure is rounded just once, when you ask for it.
+
+```stet
+import lab/assay { Context, Number, Series }
+
+fn main() {
+  var series = Series.new()
+  for reading in ["585.1", "585.1", "585.24"] { series.add(Number.parse(reading)) }
+
+  var context = Context.new(5)
+  Console.print("{context.summarize(series, :standard_deviation)}")  // 0.080829
+  Console.print("{context.summarize(series, :mean)}")  // 585.15
+
+  // Giving that mean to `round` would round it twice, to 585.2.
+  Console.print("{context.summarize_to_places(series, :mean, 1)}")  // 585.1
+}
+```
+
+| Call | What it does |
+|-|-|
+| `Series.new()` | Starts an empty series. |
+| `series.add(reading)` | Takes a reading of either sign. |
+| `series.join(other)` | Takes all of another series' readings. |
+| `series.count` | How many readings it has. |
+| `series.lowest()`, `series.highest()` | Gives that reading as it was written. Of equal ones, it's the one with the most places. |
+| `context.summarize(series, statistic)` | Gives the `:total`, `:range`, `:mean` or `:standard_deviation`, rounded to the precision. The last is the sample's, which divides by the count less one. |
+| `context.summarize_to_places(series, statistic, places)` | Rounds it straight from the true value to that many places, with the zeros and errors of `round`. |
+
+A series' *place* is the finest last place among its readings, zeros included. Written out to that place, every reading has to fit in 27 digits, and a zero always does. So a series that has 1e24 and 0.01 refuses both 0.001 and 1e25.
 
 ## Zeros
 As far as the precision allows:
 - A sum or a difference has the places of its finer operand: 12 + 0.000 is 12.000.
 - A product has the places of both: 2.50 × 1.20 is 3.0000.
 - An exact quotient has the dividend's places less the divisor's, or more if it needs them: 2.40 / 2 is 1.20, and 1 / 4 is 0.25. It's written out to the units, so 6 / 0.02 is 300, unless the dividend stops short of them: 6e6 / 0.02 is 3e8.
+- An exact figure of a series is written out to the series' place, or further if it needs more digits: 2.5 and 2.500 have the mean 2.500, and 1 and 2 have 1.5.
 
 A number that stops short of the units prints with an exponent, so 1250 rounded to hundreds is `1.2e3`. So does one that's smaller than 1e-18. There's no negative zero, infinity or NaN.
 
@@ -67,8 +101,11 @@ A Number is two machine words, and the package's tables take about 12 KB. These 
 | bench/laboratory.stet parses three readings, works out a fineness, compares it, keeps three totals and prints two figures. Precisions of 18 and 9 take about as long. | 1.3 s |
 | The same, with `print_to` in place of interpolation | 0.9 s |
 | bench/main.stet has only the arithmetic: a tare, a ratio, a scaling, a rounding and three totals | 0.3 s |
+| bench/replicates.stet adds each reading to a series | 0.35 s, or 0.6 s if their places differ |
 
 The quickest cases are numbers that aren't negative, text of 4 to 12 characters with up to seven places, printed numbers of up to 12 digits, and sums that need no rounding. In a chain of products, put the running result first and the factor second.
+
+A standard deviation takes about 10 µs, however many readings it has, and the other figures take less.
 
 ## What's proved, and what's tested
 Proved, for every input and on both the quick and the general paths:
@@ -83,8 +120,16 @@ Proved, for every input and on both the quick and the general paths:
 - **No crashes.** Arithmetic, comparing, reading, printing and `Number.new` always finish, and never panic.
 - Adding, subtracting, multiplying, dividing, rounding and comparing never allocate. The compiler checks that for a native build of this package, and doesn't check it again in your program.
 
+Proved of a series, for every list of readings. The proofs follow that list, though a build doesn't keep it:
+- **Taking readings.** `add` and `join` take all that they're given, unless that would make too many readings or too many digits. Then they name that problem, and change nothing. They have no Context, so they can't touch a flag.
+- **The count, the lowest and the highest** are those of the readings, with the most places among equal ones.
+- **Figures.** The total, range, mean and standard deviation are the true values rounded once, to the precision or to the places asked for, with ties going to the even digit and with the zeros that are described above.
+- **The flag and errors.** The flag goes up exactly when the figure differs from the true value. A call fails exactly when there are too few readings, or the rounded figure is out of range or has too many digits. It names that problem, and changes nothing.
+- **Order.** Reordering, splitting or joining the same readings changes no figure, zero or flag.
+- **No crashes or allocation.** Every call finishes, and never panics or allocates. Allocation is checked as it is for arithmetic. So a series can't grow.
+
 Where the proofs stop:
-- They rest on our own definitions of a right answer (paper.stet) and of a written number (notation.stet). proved.stet shows that the first allows only one figure, the nearest. That both mean what a technician would is only tested.
+- They rest on our own definitions of a right answer (paper.stet), of a written number (notation.stet) and of a series' true figures (ledger.stet). proved.stet shows that the first allows only one figure. It also shows that no other is nearer, but leaves a standard deviation out of that second check. That all three mean what a technician would is only tested.
 - The definition of reading takes an exponent beyond ±2^56 as that limit. No text is long enough for that to matter, but this isn't proved.
 - They trust the compiler and std, and don't cover running out of memory while printing.
 - A precision outside 1 to 18 panics, whether you give it to `Context.new` or set it later. If it's a literal, it doesn't compile. `Precision.of(n)` returns none for it instead.
@@ -93,5 +138,7 @@ Where the proofs stop:
 Only tested:
 - Each operation's result, zeros, flag and errors match a slow longhand version that uses big integers (longhand.tests), on inputs that favor ties, carries and the edges of the range. The five arithmetic operations, `compare` and `context.parse` also match Python's decimal module on 420,000 cases, allowing for the choices above.
 - Reading and printing match plain versions at every length and position of the point, and on short texts of signs, points, digits and e's.
+- A series' figures, zeros, flag and errors match the longhand version, which keeps every reading. They also match Python's fractions and decimal modules on 60,000 cases, with counts of up to a billion.
+- Readings that fit in one series are never refused along the way, however they're shuffled and split.
 - A program that says `must not panic` can make every call (test/importer.sh).
-- Speed. Both benchmarks give the figures that Python's decimal module gave, and bench/main.stet does so within ten seconds.
+- Speed. bench/laboratory.stet and bench/main.stet give the figures that Python's decimal module gave, and the second does so within ten seconds. bench/replicates.stet has the same ten seconds for thirty million readings.

@@ -36,7 +36,7 @@ spec fn spans(values: [Int], least: Int, greatest: Int) -> Bool {
     and every value in values { least <= value <= greatest }
 }
 
-// A billion values that are no larger than `largest` can reach both sums.
+// Neither sum is more than a billion values of that size would give.
 spec fn are_within(largest: Int, sum: Int, squares: Int) -> Bool {
   opaque
 
