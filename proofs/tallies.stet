@@ -19,6 +19,17 @@ proof fn sums_are_bounded(values: [Int], largest: Int) {
 proof fn within_limits(largest: Int, sum: Int, squares: Int) {
   require 0 <= largest < pow10(27), are_within(largest, sum, squares)
   claim size(sum) <= pow10(36) and 0 <= squares <= pow10(63)
+
+  // Without these steps, the search is too long for a program that imports the package.
+  prove size(sum) <= pow10(9) * largest and 0 <= squares <= pow10(9) * largest * largest by {
+    unfold are_within(largest, sum, squares)
+  }
+
+  // A square has twice the digits at most.
+  prove largest * largest <= pow10(54) by { mul_monotonic(largest, pow10(27), largest) }
+
+  // The prover is slow to work out so large a power by itself.
+  pow10_of_sum(9, 54)
 }
 
 // If the outermost values have room for the zeros, then so do the sums.
