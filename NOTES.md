@@ -1,11 +1,12 @@
 # Notes
 
 ## Open questions about the spec
-- **A figure under 1e-999 that's asked for to a number of places.** No Number is that small, so
-  today's rounding to a place never meets one. The errors go by the rounded figure, as they do
-  there. So the mean of 1e-999 and 0 is an inexact 0.00 to two places, `underflow` to 1000 places,
-  and `too_many_digits` once the precision has no room for it. The other choice is `underflow` for
-  all three.
+- **Should a number that stops short of the units print plainly too?** Certificates call for no
+  exponents, but that clashes with rule 4, so such a number keeps its exponent. 1250 rounded to
+  hundreds prints as `1.2e3`, since `1200` would read back with four digits in place of two.
+  Likewise `0e2` as `0` would read back to the units, and 1e18 or more wouldn't read back at all.
+  These come from rounding to tens or coarser, from a result with more whole digits than the
+  precision, and from input such as `6e6`. To print them plainly, rule 4 would have to give way.
 
 ## Rules that must always hold
 1. Every answer is the one I'd get by longhand, rounded just once to my working precision, with a
@@ -23,9 +24,11 @@
    seconds at most.
 10. A call that fails leaves the series, the flag and the precision as they were, and no call on a
     series panics.
+11. Printing never rounds a value, and never panics.
+12. A number prints in plain figures, however long, unless that would break rule 4. It has the same
+    characters whether I print it by itself or append it to a text.
 
 ## Other rules
 - Leading zeros don't count as digits, and trailing zeros do.
-- A zero with over 18 places prints with an exponent, as in `0e-19`.
 - An empty series has no place, so joining one adds no zeros: 1e3 alone still has the total 1e3.
 - `too_few_readings` comes before any error about the places that were asked for.

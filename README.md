@@ -80,7 +80,7 @@ fn main() {
 | `series.count` | How many readings it has. |
 | `series.lowest()`, `series.highest()` | Gives that reading as it was written. Of equal ones, it's the one with the most places. |
 | `context.summarize(series, statistic)` | Gives the `:total`, `:range`, `:mean` or `:standard_deviation`, rounded to the precision. The last is the sample's, which divides by the count less one. |
-| `context.summarize_to_places(series, statistic, places)` | Rounds it straight from the true value to that many places, with the zeros and errors of `round`. |
+| `context.summarize_to_places(series, statistic, places)` | Rounds it straight from the true value to that many places, with the zeros and errors of `round`. The errors go by the rounded figure, even if the true value is under 1e-999. |
 
 A series' *place* is the finest last place among its readings, zeros included. Written out to that place, every reading has to fit in 27 digits, and a zero always does. So a series that has 1e24 and 0.01 refuses both 0.001 and 1e25.
 
