@@ -30,7 +30,7 @@ demo/main.stet is a small worksheet to start from. Build and run it with `stet b
 |-|-|
 | `Number.parse(text)` | Reads `2.50`, `-.5` or `1.20e3` exactly. Spaces and separators are malformed. |
 | `Number.new(250, -2)` | Makes 2.50 from its `coefficient` and `exponent`, which you can read back. |
-| `"{number}"` | Prints it, so that it reads back with the same digits and zeros. |
+| `"{number}"` | Prints it as [described below](#printing), so that it reads back with the same digits and zeros. |
 | `number.print_to(edit text)` | Appends the same to a Text. It's the quicker way to print many. |
 | `a.compare(b)` | Returns -1, 0 or 1, by value. **`==` compares the zeros too,** so `2.50 != 2.5`. |
 | `Context.new(precision)` | Starts a calculation, with 1 to 18 digits. Check a precision from outside with `Precision.of(n)`. You can set `context.precision` later. |
@@ -91,7 +91,12 @@ As far as the precision allows:
 - An exact quotient has the dividend's places less the divisor's, or more if it needs them: 2.40 / 2 is 1.20, and 1 / 4 is 0.25. It's written out to the units, so 6 / 0.02 is 300, unless the dividend stops short of them: 6e6 / 0.02 is 3e8.
 - An exact figure of a series is written out to the series' place, or further if it needs more digits: 2.5 and 2.500 have the mean 2.500, and 1 and 2 have 1.5.
 
-A number that stops short of the units prints with an exponent, so 1250 rounded to hundreds is `1.2e3`. So does one that's smaller than 1e-18. There's no negative zero, infinity or NaN.
+There's no negative zero, infinity or NaN.
+
+## Printing
+A number prints as a plain figure. That's a minus sign if it's negative, and then its whole part, which is a single 0 for a size under 1. If it has places, a point and all of them follow. So `-1.50e-20` prints as `-0.0000000000000000000150`. A figure has no spaces or separators, and is never rounded or shortened. The longest has 1,019 characters.
+
+**A number that stops short of the units is the one exception.** It prints with an exponent, since a plain figure wouldn't read back with the same digits: 1250 rounded to hundreds is `1.2e3`, where `1200` would show four. A result that has more whole digits than the precision is such a number too. To write one out to the units, print `context.round(number, 0)`, at a precision that has room for all of its whole digits.
 
 ## Speed
 A Number is two machine words, and the package's tables take about 12 KB. These times are for ten million weighings, on one core of a shared Xeon server whose speed varies by about a third.

@@ -1,7 +1,7 @@
 import big { Integer }
 import random { Rng }
 import ./longhand { Answer, Figure }
-import ./samples { any_digits, any_number, expect_answer, on_paper }
+import ./samples { any_digits, any_number, expect_answer, on_paper, tiny_figure }
 
 table Operation | symbol: Str {
   add           | "+"
@@ -81,7 +81,7 @@ test "a sum can leave the range" {
   expect work(3, "9.99e999 + 4e996") == "9.99e999 inexact"
   expect work(3, "9.99e999 + 5e996") == "overflow"
   expect work(3, "1.1e-999 - 1.0e-999") == "underflow"
-  expect work(3, "1.1e-999 - 1.1e-999") == "0e-999"
+  expect work(3, "1.1e-999 - 1.1e-999") == tiny_figure("0", places: 999)
 }
 
 test "a product has the places of both factors" {
@@ -107,9 +107,9 @@ test "a product can leave the range, unless it's zero" {
   expect work(9, "1e500 * 1e499") == "1e999"
   expect work(9, "1e500 * -1e500") == "overflow"
   expect work(9, "1e-500 * 1e-500") == "underflow"
-  expect work(2, "9.99e-500 * 1e-500") == "1.0e-999 inexact"
+  expect work(2, "9.99e-500 * 1e-500") == tiny_figure("10", places: 1000) + " inexact"
   expect work(9, "0e500 * 1e500") == "0e999"
-  expect work(9, "0e-500 * 1e-500") == "0e-999"
+  expect work(9, "0e-500 * 1e-500") == tiny_figure("0", places: 999)
 }
 
 test "an exact quotient has the zeros that long division writes" {
@@ -141,6 +141,17 @@ test "an inexact quotient fills the precision" {
   expect work(2, "3 / 8") == "0.38 inexact"
   expect work(2, "1 / 7.99999999999999999") == "0.13 inexact"
   expect work(4, "1 / 1.00001") == "1.000 inexact"
+}
+
+test "what's left from checking a ratio prints plainly" {
+  var context = Context.new(18)
+  single = context.divide(Number.parse("1"), Number.parse("30"))
+  expect "{single}" == "0.0333333333333333333"
+  expect "{context.subtract(single, single)}" == "0.0000000000000000000"
+
+  double = context.divide(Number.parse("2"), Number.parse("30"))
+  expect "{double}" == "0.0666666666666666667"
+  expect "{context.subtract(context.subtract(double, single), single)}" == "0.0000000000000000001"
 }
 
 test "a division can fail" {

@@ -145,7 +145,7 @@ pub fn write(full: Figure) -> Text {
   sign = if full.digits.sign() < 0 { "-" } else { "" }
   first_place = full.exponent + digits.size - 1
 
-  if full.exponent > 0 or first_place < -18 {
+  if full.exponent > 0 {
     "{sign}{with_point(digits, 1)}e{first_place}"
   } else if first_place < 0 {
     "{sign}0.{"0".repeat(-first_place - 1)}{digits}"

@@ -40,13 +40,12 @@ pub spec fn are_digits(text: [u8]) -> Bool {
   every byte in text { '0' <= byte <= '9' }
 }
 
-// How digits * 10^place is printed. It has an exponent if it stops short of the units, or starts
-// beyond the 18th place.
+// How digits * 10^place is printed. It has an exponent only if it stops short of the units.
 pub spec fn write(digits: Int, place: Int) -> [u8] {
   later_digits = length(size(digits)) - 1
   first_place = place + later_digits
   sign = if digits < 0 { "-".bytes } else { [] }
-  if place > 0 or first_place < -18 {
+  if place > 0 {
     sign + with_point(size(digits), later_digits) + ['e'] + signed_decimal(first_place)
   } else {
     sign + with_point(size(digits), -place)

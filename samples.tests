@@ -34,6 +34,11 @@ pub fn any_number(edit rng: Rng) -> Number {
 
 pub fn on_paper(number: Number) -> Figure { figure(number.coefficient, number.exponent) }
 
+// The plain figure that has that many places, which are zeros up to its last digits.
+pub fn tiny_figure(last_digits: Str, places: Int) -> Text {
+  "0.{last_digits.pad_start(places, '0')}"
+}
+
 // Makes one call, and checks both its result and the flag against the longhand answer.
 pub fn expect_answer(
   edit context: Context,

@@ -1,6 +1,6 @@
 import random
 import ./longhand
-import ./samples { any_readings, on_paper, repeated, series_of }
+import ./samples { any_readings, on_paper, repeated, series_of, tiny_figure }
 import ./wide
 
 // All that a series' figures are worked from.
@@ -45,7 +45,9 @@ test "a reading is refused if it or an earlier one wouldn't fit in 27 digits" {
 }
 
 test "a zero always fits" {
-  expect series_of("0e999 0e-999 1.5e-999 0e999").outline() == "4 from 0e-999 to 1.5e-999"
+  lowest = tiny_figure("0", places: 999)
+  highest = tiny_figure("15", places: 1000)
+  expect series_of("0e999 0e-999 1.5e-999 0e999").outline() == "4 from {lowest} to {highest}"
 }
 
 test "an empty series brings no place to a join" {

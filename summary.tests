@@ -1,6 +1,6 @@
 import random { Rng }
 import ./longhand { Figure, Unrounded }
-import ./samples { any_readings, expect_answer, on_paper, repeated, series_of }
+import ./samples { any_readings, expect_answer, on_paper, repeated, series_of, tiny_figure }
 
 // Prints what a call gives in a fresh context, with a star if it raises the flag.
 fn starred(precision: Precision, call: fn(edit Context) -> Number fails Problem) -> Text {
@@ -66,6 +66,12 @@ test "long readings are rounded only at the end" {
   expect series_of("1e24 0.01").gives(:mean) == "5.00000000e23*"
 }
 
+test "the figures of very small readings print plainly" {
+  series = series_of("1e-19 2e-19")
+  expect series.gives(:mean) == "0.00000000000000000015"
+  expect series.gives(:standard_deviation) == "0.0000000000000000000707106781*"
+}
+
 test "an empty series has only a total" {
   expect Series.new().gives(:total) == "0"
   expect Series.new().gives(each(:range, :mean, :standard_deviation)) == "too_few_readings"
@@ -85,13 +91,14 @@ test "only the figure that's asked for can be out of range" {
   expect series_of("1e-999 0").gives(:mean) == "underflow"
   expect series_of("9e999 0e999 -9e999").gives(:standard_deviation) == "9e999"
   expect series_of("9e999 -9e999").gives(:standard_deviation) == "overflow"
-  expect series_of("1e-999 0 -1e-999").gives(:standard_deviation) == "1e-999"
+  expect series_of("1e-999 0 -1e-999").gives(:standard_deviation) == tiny_figure("1", places: 999)
   expect series_of("1e-999 0").gives(:standard_deviation) == "underflow"
 }
 
 test "a zero figure's exponent stops at its limit" {
-  expect series_of("1.25e-999 -1.25e-999").gives(each(:total, :mean)) == "0e-999"
-  expect series_of("1.25e-999 1.25e-999").gives(each(:range, :standard_deviation)) == "0e-999"
+  finest = tiny_figure("0", places: 999)
+  expect series_of("1.25e-999 -1.25e-999").gives(each(:total, :mean)) == finest
+  expect series_of("1.25e-999 1.25e-999").gives(each(:range, :standard_deviation)) == finest
 }
 
 test "ten million readings lose nothing" {
@@ -163,9 +170,9 @@ test "a standard deviation that only differs in its 55th digit is neither exact 
 test "errors at a place go by the rounded figure" {
   tiny = series_of("1e-999 0")
   expect tiny.gives_to(:mean, 2) == "0.00*"
-  expect tiny.gives_to(:mean, 999) == "0e-999*"
+  expect tiny.gives_to(:mean, 999) == tiny_figure("0", places: 999) + "*"
   expect tiny.gives_to(:mean, 1000) == "underflow"
-  expect tiny.gives_to(:mean, 1009) == "too_many_digits"
+  expect tiny.gives_to(:mean, each(1009, 1010)) == "too_many_digits"
   expect series_of("1e-999 1.00000000001e-999").gives_to(:range, 1009) == "underflow"
   expect series_of("9e999 9e999").gives_to(:total, -999) == "overflow"
   expect series_of("9.5e999").gives_to(:mean, -999) == "overflow"

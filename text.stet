@@ -2,9 +2,6 @@
 
 part of assay
 
-// A number that starts further right than this is printed with an exponent.
-const max_plain_places = 18
-
 // Reads text such as "2.50", "-.5" or "1.20e3", and keeps every digit after the leading zeros. It
 // never rounds. Spaces and separators are malformed.
 pub inline fn Number.parse(text: Str) -> Number fails Problem {
@@ -124,8 +121,9 @@ inline fn split(text: Str) -> decimal.Written? {
 }
 
 Number is Shown {
-  // Prints the number so that `parse` reads back the same digits and trailing zeros. One that's
-  // rounded to tens or coarser gets an exponent, as in 1.2e3, since 1200 would have four digits.
+  // Prints the number so that `parse` reads back the same digits and trailing zeros. It's in plain
+  // figures, however long, unless it stops short of the units. Then it gets an exponent, as in
+  // 1.2e3, since 1200 would have four digits.
   fn text(self) -> Text {
     claim result == notation.write(@coefficient, @exponent)
     claim never panics
@@ -163,21 +161,19 @@ fn Number.print_any_form_to(self, edit out: Text) {
   magnitude = @coefficient.abs()
   if short_printing.print(magnitude, @exponent) is some(short) { return short.add_to(edit out) }
 
-  later_digits = count_digits(magnitude) - 1
-  first_place = @exponent + later_digits
-  proof paper.length_is(magnitude, later_digits + 1)
-
-  if @exponent > 0 or first_place < -max_plain_places {
+  if @exponent > 0 {
+    later_digits = count_digits(magnitude) - 1
+    proof paper.length_is(magnitude, later_digits + 1)
     add_with_point(edit out, magnitude, later_digits)
     out.push('e')
-    out.add_int(first_place)
+    out.add_int(@exponent + later_digits)
   } else {
     add_with_point(edit out, magnitude, -@exponent)
   }
 }
 
 fn add_with_point(edit out: Text, magnitude: Int, places: Int) {
-  proved require 0 <= magnitude < pow10(18), 0 <= places <= 36
+  proved require 0 <= magnitude < pow10(18), places >= 0
   claim out == old out + notation.with_point(magnitude, places)
 
   if places == 0 { return out.add_int(magnitude) }

@@ -34,7 +34,43 @@ test printed {
   12, 2    => "1.2e3"
   0, 2     => "0e2"
   10, -19  => "0.0000000000000000010"
-  -10, -20 => "-1.0e-19"
+  -10, -20 => "-0.00000000000000000010"
+}
+
+fn reprinted(text: Str) -> Text { "{Number.parse(text)}" }
+
+test reprinted {
+  "2.50"      => "2.50"
+  "-.5"       => "-0.5"
+  "1.2500e3"  => "1250.0"
+  "1e-18"     => "0.000000000000000001"
+  "-1.50e-20" => "-0.0000000000000000000150"
+}
+
+test "a very small number is appended plainly" {
+  var line = "drift "
+  Number.parse("-1.50e-20").print_to(edit line)
+  expect line == "drift -0.0000000000000000000150"
+}
+
+test "a plain figure is never shortened" {
+  expect reprinted("1e-999") == "0.{"0".repeat(998)}1"
+  expect reprinted("0e-999") == "0.{"0".repeat(999)}"
+
+  longest = reprinted("-1.23456789012345678e-999")
+  expect longest == "-0.{"0".repeat(998)}123456789012345678"
+  expect longest.size == 1019
+}
+
+test "a number keeps its exponent if its plain figure wouldn't read back the same" {
+  (text, plain) = each(("1.2e3", "1200"), ("-1e1", "-10"), ("0e2", "0"))
+  expect Number.parse(plain) != Number.parse(text)
+  expect reprinted(text) == text
+}
+
+test "a number keeps its exponent if its plain figure would be too long to read back" {
+  expect Number.parse("1000000000000000000") fails :too_many_digits
+  expect reprinted("1e18") == "1e18"
 }
 
 test "malformed text is refused" {

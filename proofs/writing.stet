@@ -78,7 +78,7 @@ pub proof fn written_reads_back(digits: Int, place: Int) {
   text = write(digits, place)
   later_digits = length(size(digits)) - 1
   first_place = place + later_digits
-  has_exponent = place > 0 or first_place < -18
+  has_exponent = place > 0
   places = if has_exponent { later_digits } else { -place }
   plain = with_point(size(digits), places)
   point_reads_back(size(digits), places)
