@@ -120,7 +120,7 @@ Proved, for every input and on both the quick and the general paths:
 - **The flag** starts down, and goes up exactly when an answer differs from the true value. Only `clear_inexact` lowers it, and a call that fails doesn't change it. No call changes your precision.
 - **`compare`** orders any two numbers by their true values.
 - **Reading.** `Number.parse` and `Number.new` keep exactly the digits and places that they're given. Both parses report `malformed` for all text that isn't a number, and for no other.
-- **Printing.** Interpolation and `print_to` write the same text, and `Number.parse` reads it back with the same digits and trailing zeros.
+- **Printing.** Interpolation and `print_to` write the same text, and `Number.parse` reads it back with the same digits and trailing zeros, so nothing is rounded. Unless the number stops short of the units, that text is a plain figure with all of its places.
 - **Errors.** A call fails exactly when its answer is out of range, has too many digits, or has a zero divisor or malformed text, and it names that problem. Every Number is in range.
 - **No crashes.** Arithmetic, comparing, reading, printing and `Number.new` always finish, and never panic.
 - Adding, subtracting, multiplying, dividing, rounding and comparing never allocate. The compiler checks that for a native build of this package, and doesn't check it again in your program.
@@ -141,7 +141,7 @@ Where the proofs stop:
 - The build keeps some run-time guards that the proofs show can't fail, and Stet lists those as unproved in a program that imports the package. `stet prove deps` proves the claims there.
 
 Only tested:
-- Each operation's result, zeros, flag and errors match a slow longhand version that uses big integers (longhand.tests), on inputs that favor ties, carries and the edges of the range. The five arithmetic operations, `compare` and `context.parse` also match Python's decimal module on 420,000 cases, allowing for the choices above.
+- Each operation's result, zeros, flag and errors match a slow longhand version that uses big integers (longhand.tests), on inputs that favor ties, carries and the edges of the range. The five arithmetic operations, `compare` and `context.parse` also match Python's decimal module on 420,000 cases, allowing for the choices above. Their plain figures match its fixed-point format, character for character.
 - Reading and printing match plain versions at every length and position of the point, and on short texts of signs, points, digits and e's.
 - A series' figures, zeros, flag and errors match the longhand version, which keeps every reading. They also match Python's fractions and decimal modules on 60,000 cases, with counts of up to a billion.
 - Readings that fit in one series are never refused along the way, however they're shuffled and split.

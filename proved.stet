@@ -14,6 +14,23 @@ pub proof fn printed_reads_back(number: Number) {
   notation.written_reads_back(number.coefficient, number.exponent)
 }
 
+// Unless a number stops short of the units, its reader sees only a sign, a whole part with no spare
+// zero in front, and a point with all of its places. That checks what `notation.write` says.
+pub proof fn printed_is_plain(number: Number) {
+  spec text = "{number}".bytes
+  spec places = -number.exponent
+  spec start = Int(number.coefficient < 0)
+  spec point = text.size - places - Int(places > 0)
+
+  require number.exponent <= 0
+
+  claim start < point and notation.is_plain(text[start..], point - start)
+  claim (text[0] == '-') == (number.coefficient < 0)
+  claim if text[start] == '0' { point == start + 1 }
+
+  if number.coefficient != 0 { notation.no_leading_zero(size(number.coefficient)) }
+}
+
 // Dividing a product by one factor gives back the other, with no zero made up or lost. That checks
 // what `paper.quotient` says of zeros. It leaves out 6 / 0.02, which is 300 and not 3e2.
 internal fn other_factor(

@@ -20,6 +20,14 @@ proof fn decimal_is_digits(n: Int) {
   if n >= 10 { decimal_is_digits(n / 10) }
 }
 
+pub proof fn no_leading_zero(n: Int) {
+  require n > 0
+  decreases n
+  claim last_digits(n, length(n))[0] != '0'
+
+  if n >= 10 { no_leading_zero(n / 10) }
+}
+
 proof fn padded_is_digits(n: Int, width: Int) {
   require width >= 1, 0 <= n < pow10(width)
   claim zero_padded(n, width) == last_digits(n, width)

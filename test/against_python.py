@@ -31,6 +31,11 @@ def describe(number, is_inexact):
     return (number.copy_abs() if number == 0 else number).as_tuple(), is_inexact
 
 
+def printed(number):
+    """Only a number that stops short of the units has an exponent."""
+    return f"{number:e}".replace("+", "") if exponent_of(number) > 0 else f"{number:f}"
+
+
 def expected(precision, operation, a, b):
     context = decimal.Context(precision, decimal.ROUND_HALF_EVEN, traps=[])
     if operation == "divide" and b == 0:
@@ -97,3 +102,5 @@ for case, answer in zip(cases, answers):
     words = answer.split()
     found = describe(Decimal(words[0]), words[1] == "true") if len(words) == 2 else answer
     assert found == expected(*case), (case, answer, expected(*case))
+    if len(words) == 2:
+        assert words[0] == printed(Decimal(words[0])), (case, answer)
