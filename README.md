@@ -113,9 +113,9 @@ The quickest cases are numbers that aren't negative, text of 4 to 12 characters 
 A standard deviation takes about 10 µs, however many readings it has, and the other figures take less.
 
 ## What's proved, and what's tested
-Proved, for every input and on both the quick and the general paths:
+Proved, for every input:
 - **Answers.** `add`, `subtract`, `multiply`, `divide` and `context.parse` give the true value rounded once to the precision, with a tie going to the even digit, and with the zeros that are described above. No figure that fits the precision is nearer.
-- **Dividing back.** An exact product divided by one factor gives the other, with the same zeros, unless it's written out to the units as 300 is.
+- **Dividing back.** If a product kept all of its digits and zeros, dividing it by one factor at the same precision gives the other, with the same zeros: 3.0000 / 1.20 is 2.50. A flag that's down isn't enough, since dropping zeros doesn't raise it. The proof leaves out a factor such as 3e2 that comes back written out as 300.
 - **`round`** gives the nearest figure that has exactly the places asked for, and the even one in a tie. It fits the precision too.
 - **The flag** starts down, and goes up exactly when an answer differs from the true value. Only `clear_inexact` lowers it, and a call that fails doesn't change it. No call changes your precision.
 - **`compare`** orders any two numbers by their true values.
@@ -125,17 +125,17 @@ Proved, for every input and on both the quick and the general paths:
 - **No crashes.** Arithmetic, comparing, reading, printing and `Number.new` always finish, and never panic.
 - Adding, subtracting, multiplying, dividing, rounding and comparing never allocate. The compiler checks that for a native build of this package, and doesn't check it again in your program.
 
-Proved of a series, for every list of readings. The proofs follow that list, though a build doesn't keep it:
+Proved of a series, for every list of readings:
 - **Taking readings.** `add` and `join` take all that they're given, unless that would make too many readings or too many digits. Then they name that problem, and change nothing. They have no Context, so they can't touch a flag.
 - **The count, the lowest and the highest** are those of the readings, with the most places among equal ones.
 - **Figures.** The total, range, mean and standard deviation are the true values rounded once, to the precision or to the places asked for, with ties going to the even digit and with the zeros that are described above.
 - **The flag and errors.** The flag goes up exactly when the figure differs from the true value. A call fails exactly when there are too few readings, or the rounded figure is out of range or has too many digits. It names that problem, and changes nothing.
 - **Order.** Reordering, splitting or joining the same readings changes no figure, zero or flag.
-- **No crashes or allocation.** Every call finishes, and never panics or allocates. Allocation is checked as it is for arithmetic. So a series can't grow.
+- **No crashes or allocation.** Every call finishes, and never panics or allocates, so more readings take no more memory. Allocation is checked as it is for arithmetic.
 
 Where the proofs stop:
-- They rest on our own definitions of a right answer (paper.stet), of a written number (notation.stet) and of a series' true figures (ledger.stet). proved.stet shows that the first allows only one figure. It also shows that no other is nearer, but leaves a standard deviation out of that second check. That all three mean what a technician would is only tested.
-- The definition of reading takes an exponent beyond ±2^56 as that limit. No text is long enough for that to matter, but this isn't proved.
+- They rest on our own definitions of a right answer (paper.stet), of a written number (notation.stet) and of a series' true figures (ledger.stet). That these mean what a technician would is only tested. As a check, proved.stet shows that only one figure counts as the right answer. It also shows that no other figure is nearer, though that proof leaves out standard deviations.
+- In text, an exponent beyond ±2^56 is read as that limit. No text has enough digits for that to change an answer, but this isn't proved.
 - They trust the compiler and std, and don't cover running out of memory while printing.
 - A precision outside 1 to 18 panics, whether you give it to `Context.new` or set it later. If it's a literal, it doesn't compile. `Precision.of(n)` returns none for it instead.
 - The build keeps some run-time guards that the proofs show can't fail, and Stet lists those as unproved in a program that imports the package. `stet prove deps` proves the claims there.
