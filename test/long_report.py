@@ -3,6 +3,7 @@
 import os
 import re
 import subprocess
+from decimal import Decimal
 
 BUILDS = {
     "native": ["tmp/report"],
@@ -47,3 +48,15 @@ MIXED = {
 }
 for build in BUILDS:
     expect_within(5, build, 1, 50_000, MIXED)
+
+# A number's sign, length and exponent decide which code prints it, so this tries every mix of them.
+# If just one mix copied the report, that would be 300 copies of 40 MB.
+shapes = {}
+for coefficient in [0] + [sign * int("9" * length) for sign in (1, -1) for length in range(1, 19)]:
+    for exponent in [-100, *range(-20, 3), 100]:
+        text = f"{coefficient}e{exponent}"
+        shapes[text] = format(Decimal(text), "e" if exponent > 0 else "f").replace("+", "")
+
+for build in BUILDS:
+    from_empty = seconds_to_append(build, 0, 300, shapes)
+    expect_within(2 * from_empty + 1, build, 10_000_000, 300, shapes)
