@@ -27,6 +27,8 @@
 11. Printing never rounds a value, and never panics.
 12. A number prints in plain figures, however long, unless that would break rule 4. It has the same
     characters whether I print it by itself or append it to a text.
+13. Appending a number takes about the same time however long the text already is, in every kind of
+    build.
 
 ## Other rules
 - Leading zeros don't count as digits, and trailing zeros do.

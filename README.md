@@ -31,7 +31,7 @@ demo/main.stet is a small worksheet to start from. Build and run it with `stet b
 | `Number.parse(text)` | Reads `2.50`, `-.5` or `1.20e3` exactly. Spaces and separators are malformed. |
 | `Number.new(250, -2)` | Makes 2.50 from its `coefficient` and `exponent`, which you can read back. |
 | `"{number}"` | Prints it as [described below](#printing), so that it reads back with the same digits and zeros. |
-| `number.print_to(edit text)` | Appends the same to a Text. It's the quicker way to print many. |
+| `number.print_to(edit text)` | Appends the same to a Text, in a time that doesn't depend on how long that is. In a native build, it's the quicker way to print many. |
 | `a.compare(b)` | Returns -1, 0 or 1, by value. **`==` compares the zeros too,** so `2.50 != 2.5`. |
 | `Context.new(precision)` | Starts a calculation, with 1 to 18 digits. Check a precision from outside with `Precision.of(n)`. You can set `context.precision` later. |
 | `context.add(a, b)`, `subtract`, `multiply`, `divide` | Uses every digit of `a` and `b`, and rounds the answer to the precision. |
@@ -110,6 +110,8 @@ A Number is two machine words, and the package's tables take about 12 KB. These 
 
 The quickest cases are numbers that aren't negative, text of 4 to 12 characters with up to seven places, printed numbers of up to 12 digits, and sums that need no rounding. In a chain of products, put the running result first and the factor second.
 
+Time your own program with `stet release`. A plain `stet build` leaves out an added package's vector code, so there the load with `print_to` takes about a tenth longer.
+
 A standard deviation takes about 10 µs, however many readings it has, and the other figures take less.
 
 ## What's proved, and what's tested
@@ -147,3 +149,4 @@ Only tested:
 - Readings that fit in one series are never refused along the way, however they're shuffled and split.
 - A program that says `must not panic` can make every call (test/importer.sh).
 - Speed. bench/laboratory.stet and bench/main.stet give the figures that Python's decimal module gave, and the second does so within ten seconds. bench/replicates.stet has the same ten seconds for thirty million readings.
+- Long reports. Native, Wasm and JavaScript builds append the same characters, for numbers of either sign, every length and each exponent near the units. They take about as long to append to a text of 40 MB as to an empty one (test/long_report.py).

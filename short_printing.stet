@@ -17,11 +17,18 @@ pub spec fn Printed.text(self) -> [u8] { @characters[..min(@size, 16)] }
 internal inline fn Printed.add_to(self, edit out: Text) {
   proved require @size <= 16
   claim out == old out + @text()
+  claim never panics
+  claim terminates
 
-  // Copying all 16 bytes and cutting some off takes no branch on the length.
-  end = out.size + @size
-  out.add(@characters.as_str())
-  out.truncate(end)
+  // Copying all 16 bytes and cutting some off takes no branch on the length. But in JavaScript
+  // a cut copies the whole text, so that has to add just the characters that it keeps.
+  if has_vectors() {
+    end = out.size + @size
+    out.add(@characters.as_str())
+    out.truncate(end)  // allow(slow-in-javascript): JavaScript never has vectors.
+  } else {
+    out.add(@characters[..@size].as_str())
+  }
 }
 
 // Prints coefficient * 10^exponent. Returns none if it's negative, stops short of the units, or has
