@@ -1,6 +1,6 @@
 import random
 import ./longhand
-import ./samples { any_number, on_paper }
+import ./samples { any_number, on_paper, series_of }
 
 test "a number has at most 18 digits" {
   sign = each(1, -1)
@@ -41,9 +41,44 @@ test "comparing agrees with longhand" (seed: u64) {
   }
 }
 
+const too_many_digits_words = "too many digits: a number holds 18, "
+  + "a figure rounded to a place must fit the precision, "
+  + "and a series' readings must fit 27 at its finest place"
+
+// Returns the words of the `too_many_digits` that the call has to fail with.
+fn digits_refusal(call: fn() fails Problem) -> Text {
+  call() catch problem {
+    expect problem is :too_many_digits
+    return "{problem}"
+  }
+
+  panic("the call wasn't refused")
+}
+
+test "a series that refuses a reading doesn't just blame the precision" {
+  var series = series_of("3.33333333333333333e-11")
+  expect digits_refusal(() => series.add(Number.parse("0.5"))) == too_many_digits_words
+  expect digits_refusal(() => series.join(series_of("0.5"))) == too_many_digits_words
+  expect series.count == 1
+}
+
+test "a number that's too long to hold or to round gets the same words" {
+  expect digits_refusal(() => { _ = Number.parse("0.1234567890123456789") })
+    == too_many_digits_words
+
+  expect digits_refusal(() => { _ = Number.new(1_000_000_000_000_000_000, 0) })
+    == too_many_digits_words
+
+  var context = Context.new(5)
+  fineness = Number.parse("585.15")
+  expect digits_refusal(() => { _ = context.round(fineness, 3) }) == too_many_digits_words
+  context.precision = 6
+  expect "{context.round(fineness, 3)}" == "585.150"
+}
+
 test "each problem says what went wrong, and a range error names the limit" {
   expect "{Problem.malformed}" == "the text isn't a decimal number"
-  expect "{Problem.too_many_digits}" == "the number needs more digits than the precision allows"
+  expect "{Problem.too_many_digits}" == too_many_digits_words
   expect "{Problem.division_by_zero}" == "division by zero"
   expect "{Problem.overflow}" == "the number's exponent is above 999"
   expect "{Problem.underflow}" == "the number's exponent is below -999"
