@@ -76,6 +76,32 @@ test "a number that's too long to hold or to round gets the same words" {
   expect "{context.round(fineness, 3)}" == "585.150"
 }
 
+// Tries ever greater sizes until one is refused. The words have to name the last that was taken.
+fn expect_limit_named(attempt: fn(Int) fails Problem) {
+  for size in 1..2000 {
+    attempt(size) catch problem {
+      expect "{problem}".split_in(ascii_set(" ,-")).has("{size - 1}")
+      return
+    }
+  }
+
+  panic("no size was refused")
+}
+
+test "a refusal that no precision would cure names the limit that it met" {
+  match each(0..6) {
+    0 => expect_limit_named(digits => { _ = Number.parse("0.{"7".repeat(digits)}") })
+    1 => expect_limit_named(digits => { _ = Number.new(10.pow(digits - 1), 0) })
+    2 => expect_limit_named(digits => { _ = series_of("1 1e{digits - 1}") })
+    3 => expect_limit_named(digits => {
+      var series = series_of("1")
+      series.join(series_of("1e{1 - digits}"))
+    })
+    4 => expect_limit_named(exponent => { _ = Number.new(1, exponent) })
+    else => expect_limit_named(places => { _ = Number.new(1, -places) })
+  }
+}
+
 test "each problem says what went wrong, and a range error names the limit" {
   expect "{Problem.malformed}" == "the text isn't a decimal number"
   expect "{Problem.too_many_digits}" == too_many_digits_words
