@@ -33,4 +33,7 @@
 ## Other rules
 - Leading zeros don't count as digits, and trailing zeros do.
 - An empty series has no place, so joining one adds no zeros: 1e3 alone still has the total 1e3.
+- `too_many_digits` has the same words wherever it's given: `too many digits: a number holds 18, a
+  figure rounded to a place must fit the precision, and a series' readings must fit 27 at its finest
+  place`.
 - `too_few_readings` comes before any error about the places that were asked for.

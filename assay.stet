@@ -55,7 +55,9 @@ Problem is Shown {
   fn text(self) -> Text {
     match self {
       :malformed => "the text isn't a decimal number"
-      :too_many_digits => "the number needs more digits than the precision allows"
+      :too_many_digits => "too many digits: a number holds {max_precision}, "
+        + "a figure rounded to a place must fit the precision, "
+        + "and a series' readings must fit {max_reading_digits} at its finest place"
       :overflow => "the number's exponent is above {max_exponent}"
       :underflow => "the number's exponent is below {min_exponent}"
       :division_by_zero => "division by zero"
