@@ -16,12 +16,12 @@
 4. A printed number reads back with the same digits and trailing zeros.
 5. Malformed text, overflow and division by zero give me an error, and never a wrong figure or a
    crash.
-6. Arithmetic allocates nothing, and ten million weighings take seconds at most.
+6. In a native build, arithmetic allocates nothing, and ten million weighings take seconds at most.
 7. Every figure of a series is what I'd get by longhand from all of its readings, rounded just once.
 8. The order in which I enter the readings, or split and join them, never changes a figure, its
    zeros or the flag.
-9. A series allocates nothing and doesn't grow with its readings, and ten million readings take
-   seconds at most.
+9. A series doesn't grow with its readings. In a native build it allocates nothing, and ten million
+   readings take seconds at most.
 10. A call that fails leaves the series, the flag and the precision as they were, and no call on a
     series panics.
 11. Printing never rounds a value, and never panics.

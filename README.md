@@ -99,7 +99,7 @@ A number prints as a plain figure. That's a minus sign if it's negative, and the
 **A number that stops short of the units is the one exception.** It prints with an exponent, since a plain figure wouldn't read back with the same digits: 1250 rounded to hundreds is `1.2e3`, where `1200` would show four. A result that has more whole digits than the precision is such a number too. To write one out to the units, print `context.round(number, 0)`, at a precision that has room for all of its whole digits.
 
 ## Speed
-A Number is two machine words, and the package's tables take about 12 KB. These times are for ten million weighings, on one core of a shared Xeon server whose speed varies by about a third.
+**These times and sizes are for native builds.** [Other builds](#wasm-and-javascript) are slower. A Number is two machine words, and the package's tables take about 12 KB. The table's times are for ten million weighings, on one core of a shared Xeon server whose speed varies by about a third.
 
 | Load | Time |
 |-|-|
@@ -114,6 +114,16 @@ Time your own program with `stet release`. A plain `stet build` leaves out an ad
 
 A standard deviation takes about 10 µs, however many readings it has, and the other figures take less.
 
+### Wasm and JavaScript
+**For heavy work that can't be native, choose Wasm.** JavaScript suits a worksheet or a report, but its arithmetic takes over 50 times as long as a native build's. These times are from the same kind of server, on node 22.
+
+| Ten million | `--wasm` | `--js` |
+|-|-|-|
+| Weighings through the arithmetic of bench/main.stet | 1.3 s | 20 to 30 s |
+| Readings added to a series by bench/replicates.stet | 0.8 s, or 1.2 s if their places differ | 6 s, or 23 s if their places differ |
+
+To time Wasm, use `stet run --wasm --release`. Without `--release` it's a development build, which is about five times slower.
+
 ## What's proved, and what's tested
 Proved, for every input:
 - **Answers.** `add`, `subtract`, `multiply`, `divide` and `context.parse` give the true value rounded once to the precision, with a tie going to the even digit, and with the zeros that are described above. No figure that fits the precision is nearer.
@@ -125,7 +135,7 @@ Proved, for every input:
 - **Printing.** Interpolation and `print_to` write the same text, and `Number.parse` reads it back with the same digits and trailing zeros, so nothing is rounded. Unless the number stops short of the units, that text is a plain figure with all of its places.
 - **Errors.** A call fails exactly when its answer is out of range, has too many digits, or has a zero divisor or malformed text, and it names that problem. Every Number is in range.
 - **No crashes.** Arithmetic, comparing, reading, printing and `Number.new` always finish, and never panic.
-- Adding, subtracting, multiplying, dividing, rounding and comparing never allocate. The compiler checks that for a native build of this package, and doesn't check it again in your program.
+- In a native build, adding, subtracting, multiplying, dividing, rounding and comparing never allocate. The compiler checks that for this package, and doesn't check it again in your program.
 
 Proved of a series, for every list of readings:
 - **Taking readings.** `add` and `join` take all that they're given, unless that would make too many readings or too many digits. Then they name that problem, and change nothing. They have no Context, so they can't touch a flag.
@@ -133,7 +143,7 @@ Proved of a series, for every list of readings:
 - **Figures.** The total, range, mean and standard deviation are the true values rounded once, to the precision or to the places asked for, with ties going to the even digit and with the zeros that are described above.
 - **The flag and errors.** The flag goes up exactly when the figure differs from the true value. A call fails exactly when there are too few readings, or the rounded figure is out of range or has too many digits. It names that problem, and changes nothing.
 - **Order.** Reordering, splitting or joining the same readings changes no figure, zero or flag.
-- **No crashes or allocation.** Every call finishes, and never panics or allocates, so more readings take no more memory. Allocation is checked as it is for arithmetic.
+- **No crashes or allocation.** Every call finishes, and never panics. In a native build none allocates, so more readings take no more memory. Allocation is checked as it is for arithmetic.
 
 Where the proofs stop:
 - They rest on our own definitions of a right answer (paper.stet), of a written number (notation.stet) and of a series' true figures (ledger.stet). That these mean what a technician would is only tested. As a check, proved.stet shows that only one figure counts as the right answer. It also shows that no other figure is nearer, though that proof leaves out standard deviations.
@@ -148,5 +158,5 @@ Only tested:
 - A series' figures, zeros, flag and errors match the longhand version, which keeps every reading. They also match Python's fractions and decimal modules on 60,000 cases, with counts of up to a billion.
 - Readings that fit in one series are never refused along the way, however they're shuffled and split.
 - A program that says `must not panic` can make every call (test/importer.sh).
-- Speed. bench/laboratory.stet and bench/main.stet give the figures that Python's decimal module gave, and the second does so within ten seconds. bench/replicates.stet has the same ten seconds for thirty million readings.
+- Speed in a native build. bench/laboratory.stet and bench/main.stet give the figures that Python's decimal module gave, and the second does so within ten seconds. bench/replicates.stet has the same ten seconds for thirty million readings.
 - Long reports. Native, Wasm and JavaScript builds append the same characters, for numbers of either sign, every length and each exponent near the units. They take about as long to append to a text of 40 MB as to an empty one (test/long_report.py).

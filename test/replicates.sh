@@ -1,6 +1,6 @@
 #!/bin/sh
-# A series has to take ten million readings in seconds at most, and lose nothing. Each line has the
-# count, the total, the range, the mean and the standard deviation.
+# In a native build, a series has to take ten million readings in seconds at most, and lose nothing.
+# Each line has the count, the total, the range, the mean and the standard deviation.
 set -e
 
 mkdir -p tmp

@@ -1,6 +1,6 @@
 #!/bin/sh
-# Ten million weighings have to take seconds at most, and give the figures that Python's decimal
-# module gave for the same working.
+# In a native build, ten million weighings have to take seconds at most, and give the figures that
+# Python's decimal module gave for the same working.
 set -e
 
 mkdir -p tmp
