@@ -30,6 +30,7 @@ demo/main.stet is a small worksheet to start from. Build and run it with `stet b
 |-|-|
 | `Number.parse(text)` | Reads `2.50`, `-.5` or `1.20e3` exactly. Spaces and separators are malformed. |
 | `Number.new(250, -2)` | Makes 2.50 from its `coefficient` and `exponent`, which you can read back. |
+| `assay.zero` | Is 0, with no places. **`== assay.zero` misses 0.00,** so [test for a zero](#testing-for-zero) with `compare`. |
 | `"{number}"` | Prints it as [described below](#printing), so that it reads back with the same digits and zeros. |
 | `number.print_to(edit text)` | Appends the same to a Text, in a time that doesn't depend on how long that is. In a native build, it's the quicker way to print many. |
 | `a.compare(b)` | Returns -1, 0 or 1, by value. **`==` compares the zeros too,** so `2.50 != 2.5`. |
@@ -92,6 +93,13 @@ As far as the precision allows:
 - An exact figure of a series is written out to the series' place, or further if it needs more digits: 2.5 and 2.500 have the mean 2.500, and 1 and 2 have 1.5.
 
 There's no negative zero, infinity or NaN.
+
+### Testing for zero
+**Don't test for an empty sample with `== assay.zero`.** A gross of 2.50 less a tare of 2.50 is 0.00, and `==` tells that from 0, just as it tells 2.50 from 2.5. This finds a zero with any places:
+
+```stet
+fn is_zero(number: Number) -> Bool { number.compare(assay.zero) == 0 }
+```
 
 ## Printing
 A number prints as a plain figure. That's a minus sign if it's negative, and then its whole part, which is a single 0 for a size under 1. If it has places, a point and all of them follow. So `-1.50e-20` prints as `-0.0000000000000000000150`. A figure has no spaces or separators, and is never rounded or shortened. The longest has 1,019 characters.

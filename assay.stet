@@ -40,6 +40,8 @@ pub type Number { pub readonly coefficient: Coefficient, pub readonly exponent: 
 // `==` tells 2.50 from 2.5, as a reader would. `compare` goes by value alone.
 Number is Equal
 
+// 0, with no places. Don't test for a zero with `==`, which compares the places too: 2.50 less 2.50
+// is 0.00, and that isn't `== zero`. `number.compare(zero) == 0` finds a zero with any places.
 pub const zero: Number = Number { coefficient: 0, exponent: 0 }
 
 pub type Problem =

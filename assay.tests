@@ -25,6 +25,27 @@ test "2.50 and 2.5 have the same value, but aren't the same figure" {
   expect Number.new(250, -2) != Number.new(25, -1)
 }
 
+// The test that README.md gives.
+fn is_zero(number: Number) -> Bool { number.compare(zero) == 0 }
+
+test "an empty sample isn't == zero, but compares as zero" {
+  var context = Context.new(9)
+  sample = context.subtract(Number.parse("2.50"), Number.parse("2.50"))
+  expect "{sample}" == "0.00"
+  expect sample != zero
+  expect is_zero(sample)
+}
+
+test "comparing with zero finds a zero with any places, and nothing else" {
+  expect ["0", "-0.0", "0e2"].all(text => is_zero(Number.parse(text)))
+  expect not ["1e-999", "-0.01"].any(text => is_zero(Number.parse(text)))
+  for exponent in -999..=999 {
+    for coefficient in -1..=1 {
+      expect is_zero(Number.new(coefficient, exponent)) == (coefficient == 0)
+    }
+  }
+}
+
 test "numbers whose exponents are far apart compare by value" {
   expect Number.new(1, 18).compare(Number.new(999_999_999_999_999_999, 0)) == 1
   expect Number.new(-1, 999).compare(Number.new(-1, -999)) == -1
