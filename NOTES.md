@@ -1,12 +1,7 @@
 # Notes
 
 ## Open questions about the spec
-- **Should a number that stops short of the units print plainly too?** Certificates call for no
-  exponents, but that clashes with rule 4, so such a number keeps its exponent. 1250 rounded to
-  hundreds prints as `1.2e3`, since `1200` would read back with four digits in place of two.
-  Likewise `0e2` as `0` would read back to the units, and 1e18 or more wouldn't read back at all.
-  These come from rounding to tens or coarser, from a result with more whole digits than the
-  precision, and from input such as `6e6`. To print them plainly, rule 4 would have to give way.
+None.
 
 ## Rules that must always hold
 1. Every answer is the one I'd get by longhand, rounded just once to my working precision, with a

@@ -185,6 +185,12 @@ test to_places {
   9, "0", Int.max_value()      => "underflow"
 }
 
+test "an answer that stops short of the units keeps its exponent until it's rounded to them" {
+  expect to_places(18, "40", -1) == "4e1"
+  expect to_places(18, "4e1", 0) == "40"
+  expect work(4, "9999 + 1") == "1.000e4"
+}
+
 fn parsed(precision: Precision, text: Str) -> Text {
   outcome(precision, (edit context) => context.parse(text))
 }
