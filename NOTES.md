@@ -4,26 +4,23 @@
 None.
 
 ## Rules that must always hold
-1. Every answer is the one I'd get by longhand, rounded just once to my working precision, with a
-   tie going to the even digit.
+1. Every answer is the one I'd get by longhand, rounded just once to the precision or the place that
+   I asked for, with a tie going to the even digit. A figure of a series comes from all of its
+   readings in the same way.
 2. My trailing zeros are kept: 2.50 plus 1.20 is 3.70.
 3. The inexact flag goes up exactly when rounding changes a value, and stays up until I clear it.
-4. A printed number reads back with the same digits and trailing zeros.
-5. Malformed text, overflow and division by zero give me an error, and never a wrong figure or a
-   crash.
-6. In a native build, arithmetic allocates nothing, and ten million weighings take seconds at most.
-7. Every figure of a series is what I'd get by longhand from all of its readings, rounded just once.
-8. The order in which I enter the readings, or split and join them, never changes a figure, its
-   zeros or the flag.
-9. A series doesn't grow with its readings. In a native build it allocates nothing, and ten million
-   readings take seconds at most.
-10. A call that fails leaves the series, the flag and the precision as they were, and no call on a
-    series panics.
-11. Printing never rounds a value, and never panics.
-12. A number prints in plain figures, however long, unless that would break rule 4. It has the same
-    characters whether I print it by itself or append it to a text.
-13. Appending a number takes about the same time however long the text already is, in every kind of
-    build.
+4. Printing never rounds. A number reads back with the same digits and trailing zeros, and it's in
+   plain figures, however long, unless those wouldn't read back the same. It has the same
+   characters whether I print it by itself or append it to a text.
+5. Malformed text, overflow and division by zero give me an error, and never a wrong figure. A call
+   that fails leaves the series, the flag and the precision as they were.
+6. With a precision from 1 to 18, no call crashes.
+7. The order in which I enter a series' readings, or split and join them, never changes a figure,
+   its zeros or the flag.
+8. A series doesn't grow with its readings. In a native build, neither arithmetic nor a series
+   allocates, and ten million weighings or readings take seconds at most.
+9. Appending a number takes about the same time however long the text already is, in every kind of
+   build.
 
 ## Other rules
 - Leading zeros don't count as digits, and trailing zeros do.
