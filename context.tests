@@ -1,7 +1,7 @@
 import big { Integer }
 import random { Rng }
 import ./longhand { Answer, Figure }
-import ./samples { any_digits, any_number, expect_answer, on_paper, tiny_figure }
+import ./samples { any_digits, any_number, expect_answer, on_paper, series_of, tiny_figure }
 
 table Operation | symbol: Str {
   add           | "+"
@@ -31,8 +31,8 @@ fn by_longhand(operation: Operation, a: Number, b: Number, precision: Precision)
 // Prints what a call gives in a fresh context.
 fn outcome(precision: Precision, call: fn(edit Context) -> Number fails Problem) -> Text {
   var context = Context.new(precision)
-  number = call(edit context) catch problem { return problem.name }
-  if context.is_inexact { "{number} inexact" } else { "{number}" }
+  answer = "{call(edit context)}" catch problem { problem.name }
+  if context.is_inexact { "{answer} inexact" } else { answer }
 }
 
 // Works out a sum such as "2.50 + 1.20".
@@ -185,6 +185,41 @@ test to_places {
   9, "0", Int.max_value()      => "underflow"
 }
 
+// `round` has to give that answer, and so do the total and the mean of just that one reading.
+fn expect_at_places(precision: Precision, text: Str, places: Int, answer: Str) {
+  expect to_places(precision, text, places) == answer
+
+  series = series_of(text)
+  for statistic in [Statistic.total, :mean] {
+    expect outcome(precision, (edit it) => it.summarize_to_places(series, statistic, places))
+      == answer
+  }
+}
+
+test "a number and a series are padded alike at the bottom of the range" {
+  expect_at_places(18, "1.5e-999", 1016, tiny_figure("150000000000000000", places: 1016))
+  expect_at_places(18, "1.5e-999", 1017, "too_many_digits")
+  expect_at_places(18, "0", 999, tiny_figure("0", places: 999))
+  expect_at_places(18, "0", 1000, "underflow")
+}
+
+test "a number and a series are rounded alike at the top of the range" {
+  expect_at_places(9, "5e998", -999, "0e999 inexact")
+  expect_at_places(9, "5.1e998", -999, "1e999 inexact")
+  expect_at_places(9, "5e998", -1000, "overflow")
+}
+
+test "a number and a series are rounded alike when every digit is dropped" {
+  expect_at_places(18, "-0.999999999999999999", 0, "-1 inexact")
+  expect_at_places(18, "-0.999999999999999999", -1, "0e1 inexact")
+  expect_at_places(18, "-0.5", 0, "0 inexact")
+}
+
+test "a number and a series are padded only as far as the precision" {
+  expect_at_places(9, "-2.5", 8, "-2.50000000")
+  expect_at_places(9, "-2.5", 9, "too_many_digits")
+}
+
 test "an answer that stops short of the units keeps its exponent until it's rounded to them" {
   expect to_places(18, "40", -1) == "4e1"
   expect to_places(18, "4e1", 0) == "40"
@@ -206,6 +241,37 @@ test parsed {
   2, "1e-99999999999999999999999"     => "underflow"
   2, "0e99999999999999999999999"      => "0e999"
   2, "1.23456789012345678901234x"     => "malformed"
+}
+
+test "digits beyond the twentieth still break a tie and raise the flag" {
+  expect parsed(18, "-0.000123456789012345678500000") == "-0.000123456789012345678 inexact"
+  expect parsed(18, "-0.000123456789012345678500001") == "-0.000123456789012345679 inexact"
+  expect parsed(18, "0.000123456789012345678000000") == "0.000123456789012345678"
+}
+
+test "the flag stays up through a change of precision, padding and a failure" {
+  var context = Context.new(3)
+  third = context.divide(Number.parse("1"), Number.parse("3"))
+  expect "{third}" == "0.333" and context.is_inexact
+
+  context.precision = 9
+  expect "{context.round(third, 5)}" == "0.33300"
+  expect context.is_inexact
+  expect context.round(third, 10) fails :too_many_digits
+  expect context.is_inexact
+}
+
+test "an assay is rounded at each step, from its weighings to a fineness" {
+  var context = Context.new(12)
+  sample = context.subtract(Number.parse("15.2384"), Number.parse("14.9871"))
+  expect "{sample}" == "0.2513" and not context.is_inexact
+
+  ratio = context.divide(Number.parse("0.14712"), sample)
+  expect "{ratio}" == "0.585435734182" and context.is_inexact
+
+  per_thousand = context.multiply(ratio, Number.parse("1000"))
+  expect "{per_thousand}" == "585.435734182"
+  expect "{context.round(per_thousand, 1)}" == "585.4"
 }
 
 test "the flag stays up until it's cleared" {

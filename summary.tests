@@ -144,6 +144,16 @@ test "a figure is rounded to a place from its true value, and not by way of the 
   expect series.gives_to(:total, -2, precision: 5) == "1.8e3*"
 }
 
+test "the figures of negative readings are rounded or padded to a place" {
+  series = series_of("-585.15 -585.35")
+  expect series.gives_to(:total, 0, precision: 5) == "-1170*"
+  expect series.gives_to(:mean, 1, precision: 5) == "-585.2*"
+  expect series.gives_to(:range, 0, precision: 5) == "0*"
+  expect series.gives_to(:standard_deviation, 2, precision: 5) == "0.14*"
+  expect series.gives_to(:mean, 3, precision: 5) == "too_many_digits"
+  expect series.gives_to(:mean, 3, precision: 6) == "-585.250"
+}
+
 test "a tie at a place goes to the even digit, and the least excess breaks it" {
   expect series_of("2 3").gives_to(:mean, 0) == "2*"
   expect series_of("-3 -4").gives_to(:mean, 0) == "-4*"
