@@ -227,7 +227,7 @@ pub inline fn Context.round(edit self, number: Number, places: Int) -> Number fa
         -places,
         coefficient,
       )
-      proof rounding_problems(number, coefficient, places, @precision)
+      proof only_range_can_fail(exact, coefficient, places, @precision)
       proof clear_of_edges(coefficient, -places)
       return Number { coefficient, exponent: -places }
     }
@@ -274,43 +274,41 @@ fn Context.round_any(edit self, number: Number, places: Int) -> Number fails Pro
     problem == rounding_problem(exact, places, @precision) and self == old self
   }
 
-  if places < -max_exponent { fail :overflow }
-  if -places <= number.exponent {
-    spec padded = number.coefficient * pow10(number.exponent + places)
-    proof paper.padded_rounds(number.coefficient, number.exponent, -places)
-    proof rounding_problems(number, padded, places, @precision)
-    return number.padded_to(-places, @precision)
-  }
-
-  rounded = rounding.to_place(number.coefficient, number.exponent, -places)
-  proof rounding_problems(number, rounded.coefficient, places, @precision)
-  if rounded.coefficient.abs() >= power_of_ten(@precision) { fail :too_many_digits }
-  answer = Number.new(rounded.coefficient, rounded.exponent)
-  @is_inexact = @is_inexact | rounded.is_inexact
-  answer
+  working = Working { digits: number.coefficient, exponent: number.exponent }
+  @round_to_places(working, places, proof_only(exact))
 }
 
-fn Number.padded_to(self, place: Int, precision: Precision) -> Number fails Problem {
-  proved require place <= @exponent
-  spec padded = @coefficient * pow10(@exponent - place)
+// The rule that `round` and `summarize_to_places` share. `exact` is the value that was worked out.
+inline fn Context.round_to_places(
+  edit self,
+  working: Working,
+  places: Int,
+  exact: ProofOnly<Exact>,
+) -> Number fails Problem {
+  proved require working.is_bounded(), exact.is_worked_to(working.digits, working.exponent)
   claim if succeeds {
-    result.coefficient == padded and result.exponent == place and size(padded) < pow10(precision)
+    @has_rounded(exact, places, result, old self) and result.fits(@precision)
   }
 
   claim if fails problem {
-    if @coefficient == 0 {
-      problem is :underflow and place < -999
-    } else {
-      problem is :too_many_digits and size(padded) >= pow10(precision)
-    }
+    problem == rounding_problem(exact, places, @precision) and self == old self
   }
 
-  if @coefficient == 0 { return Number.new(0, place) }
+  if places < -max_exponent { fail :overflow }
 
-  room = precision - count_digits(@coefficient.abs())
-  proof padding_keeps_range(@coefficient, @exponent, @exponent - place, precision - room, precision)
-  if place < @exponent - room { fail :too_many_digits }
-  Number { coefficient: @coefficient * power_of_ten(@exponent - place), exponent: place }
+  proof paper.worked_too_long(exact, working.digits, working.exponent, -places, @precision)
+  rounded = rounding.to_place(working, -places, @precision) else fail :too_many_digits
+  proof paper.worked_rounds_to(
+    exact,
+    working.digits,
+    working.exponent,
+    rounded.coefficient,
+    -places,
+  )
+  proof only_range_can_fail(exact, rounded.coefficient, places, @precision)
+  number = Number.new(rounded.coefficient, rounded.exponent)
+  @is_inexact = @is_inexact | rounded.is_inexact
+  number
 }
 
 inline fn Context.round_once(edit self, exact: i128, exponent: Int) -> Number fails Problem {

@@ -22,3 +22,10 @@ test "the count of wide digits is right at both ends of each bit width" {
   n = each(i128(0), lowest, lowest - 1 + lowest)
   expect count_wide_digits(n) == "{n}".size
 }
+
+test "a magnitude has at most as many digits as it prints with" {
+  power = 10.pow(each(0..=18))
+  for n in power - 1..=min(power, 10.pow(18) - 1) {
+    for count in 1..=18 { expect has_at_most(n, count) == ("{n}".size <= count) }
+  }
+}

@@ -2,9 +2,12 @@
 
 part proofs/rounding
 
-import ./assay { Coefficient, Precision }
-import ./digits { Length, Magnitude, count_wide_digits, power_of_ten }
+import ./assay { Coefficient, Precision, max_precision }
+import ./digits {
+  Length, Magnitude, Power, count_wide_digits, has_at_most, power_of_ten, wide_power_of_ten,
+}
 import ./paper { Exact, figure, is_nearest, size }
+import ./workings { Working }
 
 // The value coefficient * 10^exponent, and whether that differs from the exact result.
 pub data Rounded { coefficient: Coefficient, exponent: Int, is_inexact: Bool }
@@ -97,27 +100,90 @@ pub inline fn odd_if(magnitude: i128, is_cut: Bool) -> i128 {
   magnitude + Int(is_cut and magnitude % 2 == 0)
 }
 
-// Rounds coefficient * 10^exponent to a multiple of 10^place, which is a coarser place.
-internal fn to_place(coefficient: Coefficient, exponent: Int, place: Int) -> Rounded {
-  proved require -2000 < exponent < place < 2000
-  spec exact = figure(coefficient, exponent)
-  claim result.exponent == place and exact.rounds_to(result.coefficient, place)
-  claim result.is_inexact == not exact.equals(result.coefficient, place)
-
-  spec unit = pow10(place - exponent)
-  if place - exponent > 18 {
-    return Rounded { coefficient: 0, exponent: place, is_inexact: coefficient != 0 }
+// Rounds the working, or adds zeros, to end at 10^place. It returns none if the precision has no
+// room for that.
+internal inline fn to_place(working: Working, place: Int, precision: Precision) -> Rounded? {
+  proved require working.is_bounded(), place <= 999
+  spec exact = figure(working.digits, working.exponent)
+  claim if result is some(rounded) {
+    rounded.exponent == place
+      and size(rounded.coefficient) < pow10(precision)
+      and exact.rounds_to(rounded.coefficient, place)
+      and rounded.is_inexact == not exact.equals(rounded.coefficient, place)
+  } else {
+    exact.reaches(place + precision, precision)
   }
 
-  (nearest, is_inexact) = drop_digits(coefficient.abs(), place - exponent)
-  proof paper.nearest_rounds(
-    exact,
-    size(coefficient),
-    unit,
-    place,
-    if coefficient < 0 { -nearest } else { nearest },
-  )
-  Rounded { coefficient: nearest, exponent: place, is_inexact }.negated_if(coefficient < 0)
+  claim never panics
+
+  Working { digits, exponent } = working
+  if digits == 0 {
+    return Rounded { coefficient: 0, exponent: place, is_inexact: false }
+  }
+
+  if place <= exponent {
+    proof padding_rounds(digits, exponent, place, precision)
+    if place <= exponent - precision or not is_short(digits) { return none }
+    zeros = exponent - place
+    if not has_at_most(Int(digits).abs(), precision - zeros) { return none }
+    coefficient = Int(digits) * power_of_ten(zeros)
+    return Rounded { coefficient, exponent: place, is_inexact: false }
+  }
+
+  // Dropping more digits than it can have leaves under a tenth of the place.
+  dropped = place - exponent
+  proof dropping_rounds(digits, exponent, place, precision)
+  if dropped > max_precision and (is_short(digits) or dropped > 37) {
+    return Rounded { coefficient: 0, exponent: place, is_inexact: true }
+  }
+
+  (nearest, is_inexact) = if is_short(digits) {
+    divide_short(Int(digits).abs(), power_of_ten(dropped))
+  } else {
+    try divide_long(digits.abs(), wide_power_of_ten(dropped))
+  }
+
+  proof nearest_fits(digits, exponent, place, precision, nearest)
+  if nearest >= power_of_ten(precision) { return none }
+  Rounded { coefficient: nearest, exponent: place, is_inexact }.negated_if(digits < 0)
+}
+
+const coefficient_limit = 10.pow(max_precision)
+
+// Arithmetic on an i128 takes twice as long, and a Number's digits never need it.
+inline fn is_short(digits: i128) -> Bool { -coefficient_limit < digits < coefficient_limit }
+
+// Returns magnitude / unit, rounded, and whether that's inexact. `drop_digits` gives the same, but
+// in JavaScript its reciprocal takes longer than dividing.
+inline fn divide_short(magnitude: Magnitude, unit: Power) -> (Int, Bool) {
+  proved require unit % 2 == 0
+  claim result.0 >= 0 and is_nearest(result.0, magnitude, unit)
+  claim result.1 == (magnitude != result.0 * unit)
+  claim never panics
+
+  rest = magnitude % unit
+  (half_to_even(magnitude / unit, rest, unit >> 1), rest != 0)
+}
+
+// Does the same for any working's digits. It returns none if no precision has room for the answer.
+fn divide_long(magnitude: i128, unit: i128) -> (Int, Bool)? {
+  proved require magnitude >= 0, 0 < unit <= pow10(37)
+  claim if result is some((nearest, is_inexact)) {
+    nearest >= 0
+      and is_nearest(nearest, magnitude, unit)
+      and is_inexact == (magnitude != nearest * unit)
+  } else {
+    magnitude >= pow10(18) * unit
+  }
+
+  claim never panics
+
+  whole = magnitude / unit
+  if whole >= coefficient_limit { return none }
+
+  // All that matters of the rest is whether it's under, at or over half of the unit.
+  rest = magnitude - whole * unit
+  (half_to_even(Int(whole), Int(2 * rest >= unit) + Int(2 * rest > unit), half: 1), rest != 0)
 }
 
 // Returns magnitude / 10^count, rounded, and whether that's inexact.

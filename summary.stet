@@ -63,23 +63,7 @@ pub fn Context.summarize_to_places(
   claim if fails problem and has_enough { problem == rounding_problem(exact, places, @precision) }
   claim if fails { self == old self }
 
-  working = series.work_out(statistic)
-  if places < -max_exponent { fail :overflow }
-
-  proof paper.worked_too_long(exact, working.digits, working.exponent, -places, @precision)
-  rounded = working.to_place(-places) else fail :too_many_digits
-  proof paper.worked_rounds_to(
-    exact,
-    working.digits,
-    working.exponent,
-    rounded.coefficient,
-    -places,
-  )
-  proof rounded_problem(exact, rounded.coefficient, places, @precision)
-  if rounded.coefficient.abs() >= power_of_ten(@precision) { fail :too_many_digits }
-  answer = Number.new(rounded.coefficient, rounded.exponent)
-  @is_inexact = @is_inexact | rounded.is_inexact
-  answer
+  @round_to_places(series.work_out(statistic), places, proof_only(exact))
 }
 
 fn Series.work_out(self, statistic: Statistic) -> Working fails Problem {

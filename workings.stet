@@ -4,10 +4,10 @@
 
 part proofs/workings
 
-import ./assay { Coefficient, Count, Exponent, max_precision }
-import ./digits { power_of_ten, wide_power_of_ten }
+import ./assay { Count, Exponent }
+import ./digits { wide_power_of_ten }
 import ./paper { Exact, figure, size }
-import ./rounding { Rounded, odd_if }
+import ./rounding { odd_if }
 import ./wide { Wide }
 
 // The figure digits * 10^exponent. If the true value goes on beyond that, there are at least 20
@@ -109,52 +109,4 @@ fn whole_root(top: Wide, bottom: Int, from: i128, to: i128) -> i128 {
   }
 
   low
-}
-
-// Rounds it, or adds zeros, to end at 10^place. It returns none if no precision has room for that.
-internal fn Working.to_place(self, place: Int) -> Rounded? {
-  proved require @is_bounded(), place <= 999
-  spec exact = figure(@digits, @exponent)
-  claim if result is some(rounded) {
-    rounded.exponent == place
-      and exact.rounds_to(rounded.coefficient, place)
-      and rounded.is_inexact == not exact.equals(rounded.coefficient, place)
-  } else {
-    exact.reaches(place + 18, 18)
-  }
-
-  claim never panics
-
-  proof far_from_place(@digits, @exponent, place)
-  if @digits == 0 {
-    return Rounded { coefficient: 0, exponent: place, is_inexact: false }
-  }
-
-  if place < @exponent - max_precision { return none }
-
-  // It has at most 37 digits, so it's under a tenth of such a place.
-  dropped = place - @exponent
-  if dropped > 37 {
-    return Rounded { coefficient: 0, exponent: place, is_inexact: true }
-  }
-
-  top = try @digits.abs().checked_mul(power_of_ten(max(-dropped, 0)))
-  unit = wide_power_of_ten(max(dropped, 0))
-  nearest = nearest_quotient(top, unit)
-  proof nearest_at_place(@digits, @exponent, place, top, unit, nearest)
-  if nearest >= power_of_ten(max_precision) { return none }
-
-  unsigned = Rounded { coefficient: Int(nearest), exponent: place, is_inexact: top % unit != 0 }
-  unsigned.negated_if(@digits < 0)
-}
-
-// An odd quotient tips a tie upward.
-fn nearest_quotient(top: i128, unit: i128) -> i128 {
-  proved require top >= 0, 0 < unit <= pow10(37)
-  claim result >= 0 and paper.is_nearest(result, top, unit)
-  claim (top % unit == 0) == (top == result * unit)
-  claim never panics
-
-  whole = top / unit
-  whole + Int(2 * (top % unit) + whole % 2 > unit)
 }

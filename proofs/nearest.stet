@@ -107,12 +107,3 @@ pub proof fn padded_answer(
     scaling_keeps_order(10, pow10(exponent - place), n)
   }
 }
-
-// Rounding a figure to a finer place only adds zeros.
-pub proof fn padded_rounds(digits: Int, exponent: Int, place: Int) {
-  require place <= exponent
-
-  spec padded = digits * pow10(exponent - place)
-  claim figure(digits, exponent).rounds_to(padded, place)
-  claim figure(digits, exponent).equals(padded, place)
-}

@@ -35,3 +35,60 @@ pub proof fn odd_cut_rounds_alike(
 
   paper.cut_rounds_alike(short, long, count, 1, exponent, precision)
 }
+
+// Rounding a figure to a finer place only adds zeros.
+proof fn padding_rounds(n: Int, exponent: Int, place: Int, precision: Int) {
+  require place <= exponent, precision >= 1, n != 0
+
+  spec x = figure(n, exponent)
+  spec zeros = exponent - place
+  spec padded = n * pow10(zeros)
+  claim x.rounds_to(padded, place) and x.equals(padded, place)
+  claim x.reaches(place + precision, precision) == (size(padded) >= pow10(precision))
+  claim (size(padded) < pow10(precision))
+    == (zeros < precision and size(n) < pow10(precision - zeros))
+
+  paper.nearest_rounds(x, size(padded), 1, place, padded)
+  paper.rounded_reaches(x, padded, place, precision)
+  if zeros < precision {
+    pow10_of_sum(precision - zeros, zeros)
+    scaling_keeps_order(size(n), pow10(precision - zeros), pow10(zeros))
+  } else {
+    pow10_grows(precision, zeros)
+  }
+}
+
+// These are the cases in which rounding to a coarser place needs no division.
+proof fn dropping_rounds(n: Int, exponent: Int, place: Int, precision: Int) {
+  require place > exponent, 1 <= precision <= 18, 0 < size(n) < pow10(37)
+
+  spec x = figure(n, exponent)
+  spec dropped = place - exponent
+  claim if dropped > 37 or (dropped > 18 and size(n) < pow10(18)) {
+    x.rounds_to(0, place) and not x.equals(0, place)
+  }
+
+  claim if size(n) >= pow10(18) * pow10(dropped) { x.reaches(place + precision, precision) }
+
+  unit = pow10(dropped)
+  if dropped > 37 { pow10_grows(38, dropped) }
+  if dropped > 18 { pow10_grows(19, dropped) }
+  if 2 * size(n) < unit { paper.nearest_rounds(x, size(n), unit, place, 0) }
+  pow10_grows(precision, 18)
+  scaling_keeps_order(pow10(precision), pow10(18), unit)
+  paper.against_fraction(x, size(n), unit, place, 10 * pow10(precision) - 5, 1)
+}
+
+proof fn nearest_fits(n: Int, exponent: Int, place: Int, precision: Int, nearest: Int) {
+  require place > exponent, precision >= 1
+  require nearest >= 0, is_nearest(nearest, size(n), pow10(place - exponent))
+
+  spec x = figure(n, exponent)
+  spec unit = pow10(place - exponent)
+  spec signed = if n < 0 { -nearest } else { nearest }
+  claim x.rounds_to(signed, place) and x.equals(signed, place) == (size(n) == nearest * unit)
+  claim x.reaches(place + precision, precision) == (nearest >= pow10(precision))
+
+  paper.nearest_rounds(x, size(n), unit, place, signed)
+  paper.rounded_reaches(x, signed, place, precision)
+}

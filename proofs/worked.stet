@@ -55,15 +55,13 @@ pub proof fn worked_rounds_to(x: Exact, long: Int, exponent: Int, digits: Int, p
   worked_against(x, long, exponent, 10 * size(digits) + 5, place - 1)
 }
 
-// If a place leaves more digits than that, no precision has room for them.
+// They also agree on whether a place leaves too many digits for the precision.
 pub proof fn worked_too_long(x: Exact, long: Int, exponent: Int, place: Int, precision: Int) {
   require x.is_worked_to(long, exponent), 1 <= precision <= 18
-  claim if figure(long, exponent).reaches(place + 18, 18) {
-    x.reaches(place + precision, precision)
-  }
+  claim x.reaches(place + precision, precision)
+    == figure(long, exponent).reaches(place + precision, precision)
 
-  worked_against(x, long, exponent, 10 * pow10(18) - 5, place - 1)
-  against_larger(x, 10 * pow10(precision) - 5, place - 1, 10 * pow10(18) - 5, place - 1)
+  worked_against(x, long, exponent, 10 * pow10(precision) - 5, place - 1)
 }
 
 proof fn worked_answer(

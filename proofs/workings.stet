@@ -70,37 +70,3 @@ proof fn against_without_factor(
     factor,
   )
 }
-
-// These are the cases in which rounding to a place needs no division.
-proof fn far_from_place(long: Int, exponent: Int, place: Int) {
-  require size(long) < pow10(37)
-
-  spec x = figure(long, exponent)
-  spec top = size(long) * pow10(max(exponent - place, 0))
-  claim if long == 0 or place - exponent > 37 {
-    x.rounds_to(0, place) and x.equals(0, place) == (long == 0)
-  }
-
-  claim if (place <= exponent and top >= pow10(18)) or (long != 0 and exponent - place > 18) {
-    x.reaches(place + 18, 18)
-  }
-
-  unit = pow10(place - exponent)
-  if place - exponent > 37 { pow10_grows(38, place - exponent) }
-  if exponent - place > 18 { pow10_grows(18, exponent - place) }
-  if long == 0 or place - exponent > 37 { paper.nearest_rounds(x, top, unit, place, 0) }
-  paper.against_fraction(x, top, unit, place, 10 * pow10(18) - 5, 1)
-}
-
-proof fn nearest_at_place(long: Int, exponent: Int, place: Int, top: Int, unit: Int, nearest: Int) {
-  require top == size(long) * pow10(max(exponent - place, 0)),
-    unit == pow10(max(place - exponent, 0))
-  require nearest >= 0, paper.is_nearest(nearest, top, unit)
-
-  spec x = figure(long, exponent)
-  spec signed = if long < 0 { -nearest } else { nearest }
-  claim x.rounds_to(signed, place) and x.equals(signed, place) == (top == nearest * unit)
-  claim x.reaches(place + 18, 18) == (nearest >= pow10(18))
-
-  paper.nearest_rounds(x, top, unit, place, signed)
-}
