@@ -14,7 +14,7 @@ import ./notation
 import ./paper { Exact, figure, size }
 import ./products
 import ./quotients
-import ./rounding { Rounded, has_headroom }
+import ./rounding { Rounded }
 import ./short_printing
 import ./short_reading { read_by_bytes, read_by_words }
 import ./tallies { Tally }

@@ -112,7 +112,8 @@ fn Context.add_wide(edit self, a: Number, b: Number) -> Number fails Problem {
   (coarse, fine) = if a.exponent > b.exponent { (a, b) } else { (b, a) }
   gap = coarse.exponent - fine.exponent
   if gap > max_precision { return @add_far_apart(coarse, fine) }
-  @round_once(i128(coarse.coefficient) * power_of_ten(gap) + fine.coefficient, fine.exponent)
+  sum = i128(coarse.coefficient) * power_of_ten(gap) + fine.coefficient
+  @round_once(Working { digits: sum, exponent: fine.exponent })
 }
 
 // Adds two numbers whose exact sum may be too long for an i128.
@@ -122,7 +123,7 @@ fn Context.add_far_apart(edit self, coarse: Number, fine: Number) -> Number fail
   claim if succeeds { @has_answered(exact, result, old self) }
   claim if fails problem { @has_refused(exact, problem, old self) }
 
-  if coarse.coefficient == 0 { return @round_once(fine.coefficient, fine.exponent) }
+  if coarse.coefficient == 0 { return @round_once(fine.as_working()) }
 
   // The coarse number is written out to at most 37 digits. If that doesn't reach the fine one's
   // last place, then the fine one is less than half of any digit that will be kept, and only its
@@ -133,7 +134,8 @@ fn Context.add_far_apart(edit self, coarse: Number, fine: Number) -> Number fail
   proof far_sum_rounds_alike(
     coarse.coefficient, fine.coefficient, gap, shift, tail, coarse.exponent, @precision,
   )
-  @round_once(wide_power_of_ten(shift) * coarse.coefficient + tail, coarse.exponent - shift)
+  sum = wide_power_of_ten(shift) * coarse.coefficient + tail
+  @round_once(Working { digits: sum, exponent: coarse.exponent - shift })
 }
 
 // The product has as many places as the two have together, if the precision has room for them.
@@ -274,8 +276,11 @@ fn Context.round_any(edit self, number: Number, places: Int) -> Number fails Pro
     problem == rounding_problem(exact, places, @precision) and self == old self
   }
 
-  working = Working { digits: number.coefficient, exponent: number.exponent }
-  @round_to_places(working, places, proof_only(exact))
+  @round_to_places(number.as_working(), places, proof_only(exact))
+}
+
+inline fn Number.as_working(self) -> Working {
+  Working { digits: @coefficient, exponent: @exponent }
 }
 
 // The rule that `round` and `summarize_to_places` share. `exact` is the value that was worked out.
@@ -285,7 +290,7 @@ inline fn Context.round_to_places(
   places: Int,
   exact: ProofOnly<Exact>,
 ) -> Number fails Problem {
-  proved require working.is_bounded(), exact.is_worked_to(working.digits, working.exponent)
+  proved require working.is_bounded(), exact.is_worked_to(working.digits, working.exponent, 18)
   claim if succeeds {
     @has_rounded(exact, places, result, old self) and result.fits(@precision)
   }
@@ -304,6 +309,7 @@ inline fn Context.round_to_places(
     working.exponent,
     rounded.coefficient,
     -places,
+    @precision,
   )
   proof only_range_can_fail(exact, rounded.coefficient, places, @precision)
   number = Number.new(rounded.coefficient, rounded.exponent)
@@ -311,12 +317,13 @@ inline fn Context.round_to_places(
   number
 }
 
-inline fn Context.round_once(edit self, exact: i128, exponent: Int) -> Number fails Problem {
-  proved require size(exact) < pow10(37), has_headroom(exponent)
-  claim if succeeds { @has_answered(figure(exact, exponent), result, old self) }
-  claim if fails problem { @has_refused(figure(exact, exponent), problem, old self) }
+inline fn Context.round_once(edit self, working: Working) -> Number fails Problem {
+  proved require working.is_bounded()
+  spec exact = figure(working.digits, working.exponent)
+  claim if succeeds { @has_answered(exact, result, old self) }
+  claim if fails problem { @has_refused(exact, problem, old self) }
 
-  @accept(rounding.to_precision(exact, exponent, @precision))
+  @accept(rounding.to_precision(working, @precision))
 }
 
 // Checks a result's range, and then raises the flag if it's inexact.

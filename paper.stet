@@ -1,7 +1,7 @@
 // What working on paper gives, for the claims to use. None of this is compiled, its integers have
 // no limit, and it shares no code or constant with the package.
 
-part proofs/comparing, proofs/cutting, proofs/nearest, proofs/range, proofs/worked
+part proofs/comparing, proofs/far_sums, proofs/nearest, proofs/range, proofs/worked
 
 // The true result of an operation, which is numerator / denominator * 10^exponent. If nothing has
 // to be rounded away, a technician writes it out with zeros as far as 10^written_to. With

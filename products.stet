@@ -6,7 +6,8 @@ part proofs/products
 import ./assay { Coefficient, Precision }
 import ./digits { Length, Magnitude, count_digits, power_of_ten }
 import ./paper { figure, is_nearest, size }
-import ./rounding { Rounded, half_to_even, has_headroom }
+import ./rounding { Rounded, half_to_even }
+import ./workings { Working, has_headroom }
 
 // Rounds a * b * 10^exponent to at most `precision` digits.
 internal inline fn multiply(
@@ -43,7 +44,7 @@ fn multiply_any(a: Coefficient, b: Coefficient, exponent: Int, precision: Precis
     return product.negated_if((a ^ b) < 0)
   }
 
-  rounding.to_precision(i128(a) * b, exponent, precision)
+  rounding.to_precision(Working { digits: i128(a) * b, exponent }, precision)
 }
 
 // Returns none if `a` has more digits than the precision, and for a few products that round to a

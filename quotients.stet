@@ -5,7 +5,8 @@ part proofs/quotients
 import ./assay { Coefficient, Precision }
 import ./digits { Magnitude, Power, power_as_fraction, power_of_ten }
 import ./paper { Exact, is_nearest, size }
-import ./rounding { Rounded, has_headroom }
+import ./rounding { Rounded }
+import ./workings { has_headroom }
 
 // Rounds a / b * 10^exponent to `precision` digits. If that's exact, it then removes the trailing
 // zeros that stand for powers of ten below `written_to`. Both magnitudes are above zero.

@@ -18,40 +18,47 @@ pub spec fn Rounded.answers(self, exact: Exact, precision: Int) -> Bool {
     and @is_inexact == not exact.equals(@coefficient, @exponent)
 }
 
-// Rounding moves an exponent by a few dozen at most, so one of these can't overflow.
-pub spec fn has_headroom(exponent: Int) -> Bool { size(exponent) <= 1 << 60 }
-
-// Rounds exact * 10^exponent to at most `precision` digits. `exact` has at most 37.
-internal inline fn to_precision(exact: i128, exponent: Int, precision: Precision) -> Rounded {
-  proved require size(exact) < pow10(37), has_headroom(exponent)
-  claim result.answers(figure(exact, exponent), precision)
+// Rounds the working to at most `precision` digits.
+internal inline fn to_precision(working: Working, precision: Precision) -> Rounded {
+  proved require working.is_bounded()
+  claim result.answers(figure(working.digits, working.exponent), precision)
   claim never panics
 
   limit = power_of_ten(precision)
-  if -limit < exact < limit {
-    return Rounded { coefficient: Int(exact), exponent, is_inexact: false }
+  if -limit < working.digits < limit {
+    return Rounded {
+      coefficient: Int(working.digits),
+      exponent: working.exponent,
+      is_inexact: false,
+    }
   }
 
-  shorten(exact, exponent, precision)
+  shorten(working, precision)
 }
 
-fn shorten(exact: i128, exponent: Int, precision: Precision) -> Rounded {
-  proved require pow10(precision) <= size(exact) < pow10(37), has_headroom(exponent)
-  claim result.answers(figure(exact, exponent), precision)
+fn shorten(working: Working, precision: Precision) -> Rounded {
+  proved require working.is_bounded(), pow10(precision) <= size(working.digits)
+  claim result.answers(figure(working.digits, working.exponent), precision)
   claim never panics
 
-  var magnitude = exact.abs()
-  dropped = count_wide_digits(magnitude) - precision
-  proof shortening_fits(magnitude, dropped, precision)
-  if dropped > 18 {
-    magnitude = cut_to_odd(magnitude, power_of_ten(dropped - 18))
-  }
+  // One hardware division can drop 18 digits, so any beyond those are cut off first.
+  var kept = Working { ..working, digits: working.digits.abs() }
+  dropped = count_wide_digits(kept.digits) - precision
+  proof shortening_fits(kept.digits, dropped, precision)
+  if dropped > 18 { kept = kept.cut_short(dropped - 18) }
 
-  spec cut = max(dropped - 18, 0)
-  spec kept = if exact < 0 { -magnitude } else { magnitude }
+  magnitude = kept.digits
+  spec signed = if working.digits < 0 { -magnitude } else { magnitude }
   proof if dropped > 18 {
-    odd_cut_is_shorter(size(exact), magnitude, cut, 17 + precision)
-    odd_cut_rounds_alike(exact, kept, cut, exponent + cut, precision)
+    cut_is_shorter(size(working.digits), magnitude, dropped - 18, 17 + precision)
+    pow10_grows(precision + 1, 17 + precision)
+    paper.worked_with_sign(working.digits, working.exponent, magnitude, kept.exponent, precision)
+    paper.worked_rounds_alike(
+      figure(working.digits, working.exponent),
+      signed,
+      kept.exponent,
+      precision,
+    )
   }
 
   unit = power_of_ten(min(dropped, 18))
@@ -64,15 +71,16 @@ fn shorten(exact: i128, exponent: Int, precision: Precision) -> Rounded {
   prove quotient * unit + remainder == magnitude
   nearest = half_to_even(Int(quotient), Int(remainder), unit >> 1)
   prove 2 * (unit >> 1) == unit
+  place = working.exponent + dropped
   proof paper.nearest_is_answer(
-    figure(kept, exponent + cut),
+    figure(signed, kept.exponent),
     magnitude,
     unit,
-    exponent + dropped,
+    place,
     nearest,
     precision,
   )
-  after_carry(nearest, exponent + dropped, remainder != 0, precision).negated_if(exact < 0)
+  after_carry(nearest, place, remainder != 0, precision).negated_if(working.digits < 0)
 }
 
 // 9.99 can round up to 10.00, which has a zero too many.
@@ -85,19 +93,6 @@ pub inline fn after_carry(
   has_carried = nearest == power_of_ten(precision)
   coefficient = if has_carried { power_of_ten(precision - 1) } else { nearest }
   Rounded { coefficient, exponent: exponent + Int(has_carried), is_inexact }
-}
-
-// Drops digits that are too far down to matter, except in whether they were all zeros. If they
-// weren't, the result is odd, so the rounding that follows can't take it for exact or for a tie.
-fn cut_to_odd(magnitude: i128, unit: Int) -> i128 {
-  proved require magnitude >= 0, unit > 0
-  claim result >= 0 and is_cut_to_odd(result, magnitude, unit)
-
-  odd_if(magnitude / unit, magnitude % unit != 0)
-}
-
-pub inline fn odd_if(magnitude: i128, is_cut: Bool) -> i128 {
-  magnitude + Int(is_cut and magnitude % 2 == 0)
 }
 
 // Rounds the working, or adds zeros, to end at 10^place. It returns none if the precision has no

@@ -41,7 +41,7 @@ pub fn Context.summarize(edit self, series: Series, statistic: Statistic) -> Num
 
   working = series.work_out(statistic)
   proof paper.worked_rounds_alike(exact, working.digits, working.exponent, @precision)
-  @round_once(working.digits, working.exponent)
+  @round_once(working)
 }
 
 // Rounds the statistic straight from its true value to exactly that many places. Its zeros and its
@@ -75,7 +75,7 @@ fn Series.work_out(self, statistic: Statistic) -> Working fails Problem {
   }
 
   claim if succeeds {
-    result.is_bounded() and exact.is_worked_to(result.digits, result.exponent)
+    result.is_bounded() and exact.is_worked_to(result.digits, result.exponent, 18)
   }
 
   claim never panics

@@ -28,9 +28,14 @@ fn parse_any_form(text: Str) -> Number fails Problem {
     fails :malformed
   }
 
-  (digits, exponent) = scan(text)
+  working = scan(text)
+  proof if notation.read(text) is some(written) {
+    paper.worked_is_whole_or_long(
+      written.numerator, written.exponent, working.digits, working.exponent,
+    )
+  }
 
-  Number.new(Int.of(digits) else fail :too_many_digits, exponent)
+  Number.new(Int.of(working.digits) else fail :too_many_digits, working.exponent)
 }
 
 // Reads the same forms as `Number.parse`, with any number of digits, and rounds to the precision.
@@ -44,65 +49,60 @@ pub fn Context.parse(edit self, text: Str) -> Number fails Problem {
     (fails :malformed) and self == old self
   }
 
-  (digits, exponent) = scan(text)
+  working = scan(text)
   proof if notation.read(text) is some(exact) {
-    head_is_whole_or_long(digits, exponent, exact, @precision)
+    paper.worked_rounds_alike(exact, working.digits, working.exponent, @precision)
   }
 
-  @round_once(digits, exponent)
+  @round_once(working)
 }
 
-// Returns the text's first 20 significant digits, with their sign, and the last one's exponent. If
-// any later digit isn't zero, the last is made odd, so that they round as the whole text would.
-fn scan(text: Str) -> (i128, Int) fails Problem {
+// Reads text of any length as far as rounding needs. It tries the quick ways first.
+fn scan(text: Str) -> Working fails Problem {
   claim never panics
   claim if notation.read(text) is some(exact) {
-    succeeds and is_head_of(result.0, result.1, exact)
+    succeeds and exact.is_worked_to(result.digits, result.exponent, 18)
   } else {
     fails :malformed
   }
 
-  claim if succeeds { size(result.0) < pow10(20) and has_headroom(result.1) }
+  claim if succeeds { result.is_bounded() }
 
   is_negative = text.starts_with("-")
   unsigned = text.bytes[Int(is_negative or text.starts_with("+"))..]
   (digits, exponent) =
     read_by_words(unsigned) else read_by_bytes(unsigned) else return scan_long(text)
-  (if is_negative { -digits } else { digits }, exponent)
+  Working { digits: if is_negative { -digits } else { digits }, exponent }
 }
 
 // Does the same for any text, including one that has an exponent.
-fn scan_long(text: Str) -> (i128, Int) fails Problem {
+fn scan_long(text: Str) -> Working fails Problem {
   claim never panics
   claim if notation.read(text) is some(exact) {
-    succeeds and is_head_of(result.0, result.1, exact)
+    succeeds and exact.is_worked_to(result.digits, result.exponent, 18)
   } else {
     fails :malformed
   }
 
-  claim if succeeds { size(result.0) < pow10(20) and has_headroom(result.1) }
+  claim if succeeds { result.is_bounded() }
 
   written = split(text) else fail :malformed
+  spec scale = written.scale()
 
-  var magnitude = i128(0), exponent = written.scale()
+  var working = Working { digits: 0, exponent: written.scale() }
   for run, digits in [written.whole, written.fraction] {
     for at, byte in digits.bytes {
       spec seen = runs_before(written, run) + digits.bytes[..at]
 
-      // The magnitude stands for all the digits so far.
-      invariant is_head(magnitude, exponent - written.scale(), seen)
+      // The working stands for all the digits so far.
+      invariant has_read(working, seen, scale)
 
-      proof head_grows(magnitude, exponent - written.scale(), seen, byte)
-      if magnitude < wide_power_of_ten(max_precision + 1) {
-        magnitude = magnitude * 10 + (byte - '0')
-      } else {
-        magnitude = rounding.odd_if(magnitude, byte != '0')
-        exponent += 1
-      }
+      proof reads_on(working, seen, scale, byte)
+      working = working.followed_by(byte - '0')
     }
   }
 
-  (if written.is_negative { -magnitude } else { magnitude }, exponent)
+  working.negated_if(written.is_negative)
 }
 
 // std doesn't say which texts it splits, so this claims that they're just those of our notation.

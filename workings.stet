@@ -1,31 +1,72 @@
-// Works a figure of a series out far enough to round it, to any precision or place.
-//
-// This runs once for a figure and not for each reading, so it goes a digit at a time, as on paper.
+// Works a figure out just far enough to round it: a long text, a long sum or product, or a series'
+// quotient or square root.
 
 part proofs/workings
 
-import ./assay { Count, Exponent }
-import ./digits { wide_power_of_ten }
+import ./assay { Count, Exponent, max_precision }
+import ./digits { power_of_ten, wide_power_of_ten }
 import ./paper { Exact, figure, size }
-import ./rounding { odd_if }
 import ./wide { Wide }
 
-// The figure digits * 10^exponent. If the true value goes on beyond that, there are at least 20
-// digits and the last is made odd, so that rounding can't take it for exact or for a tie.
+// The figure digits * 10^exponent, on its way to being rounded. It's either the true value, or
+// that value cut short at least two digits beyond any that will be kept, by way of `odd_if`. The
+// claims say that the true value `is_worked_to` it.
 internal data Working { digits: i128, exponent: Int }
 
 internal spec fn Working.is_bounded(self) -> Bool {
-  size(@digits) < pow10(37) and size(@exponent) < 2000
+  size(@digits) < pow10(37) and has_headroom(@exponent)
 }
 
-// The least number with 20 digits, which is two more than any answer keeps.
-const long_enough: i128 = 10_000_000_000_000_000_000
+// Rounding moves an exponent by a few dozen at most, so one of these can't overflow.
+pub spec fn has_headroom(exponent: Int) -> Bool { size(exponent) <= 1 << 60 }
 
-// Works out sum / count * 10^place.
+// The least number with 20 digits, which is two more than any answer keeps.
+const long_enough: i128 = i128(10.pow(max_precision)) * 10
+
+// Digits that are cut off only matter in whether they were all zeros. If they weren't, this makes
+// the last one that's left odd. That can't be 0, so rounding won't take the figure for exact or for
+// a tie. It's less than one from the true value, so it's still on the same side of every tie.
+inline fn odd_if(magnitude: i128, has_more: Bool) -> i128 {
+  magnitude + Int(has_more and magnitude % 2 == 0)
+}
+
+// Cuts off its last `count` digits.
+internal inline fn Working.cut_short(self, count: Int) -> Working {
+  proved require @digits >= 0, has_headroom(@exponent), 1 <= count <= 18
+  claim result.exponent == @exponent + count
+  claim every precision: Int {
+    if precision >= 1 and result.digits >= pow10(precision + 1) {
+      figure(@digits, @exponent).is_worked_to(result.digits, result.exponent, precision)
+    }
+  } by {
+    cut_is_worked(@digits, @exponent, count, result.digits, precision)
+  }
+
+  claim never panics
+
+  unit = power_of_ten(count)
+  Working { digits: odd_if(@digits / unit, @digits % unit != 0), exponent: @exponent + count }
+}
+
+// Writes a digit on its end. Once it's long enough, the digit is cut off instead.
+internal inline fn Working.followed_by(self, digit: u8) -> Working {
+  if @digits < long_enough {
+    return Working { digits: @digits * 10 + digit, exponent: @exponent }
+  }
+
+  Working { digits: odd_if(@digits, digit != 0), exponent: @exponent + 1 }
+}
+
+internal inline fn Working.negated_if(self, is_negative: Bool) -> Working {
+  Working { ..self, digits: if is_negative { -@digits } else { @digits } }
+}
+
+// Works out sum / count * 10^place. Like `square_root`, it runs once for a figure and not for each
+// reading, so it goes a digit at a time, as on paper.
 internal fn quotient(sum: i128, count: Count, place: Exponent) -> Working {
   proved require count > 0, size(sum) <= pow10(36)
   spec exact = Exact { ..figure(sum, place), denominator: count }
-  claim exact.is_worked_to(result.digits, result.exponent)
+  claim exact.is_worked_to(result.digits, result.exponent, 18)
   claim result.is_bounded()
   claim never panics
   claim terminates
@@ -42,14 +83,13 @@ internal fn quotient(sum: i128, count: Count, place: Exponent) -> Working {
   }
 
   proof quotient_is_between(exact, dividend, exponent)
-  magnitude = odd_if(dividend / count, dividend % count != 0)
-  Working { digits: if sum < 0 { -magnitude } else { magnitude }, exponent }
+  Working { digits: odd_if(dividend / count, dividend % count != 0), exponent }.negated_if(sum < 0)
 }
 
 // Works out the square root of top / bottom, times 10^place. The root is less than 10^28.
 internal fn square_root(top: Wide, bottom: Int, place: Exponent) -> Working {
   proved require 0 < bottom <= pow10(18), 0 <= top.value() < pow10(56) * bottom
-  claim root_of(top.value(), bottom, place).is_worked_to(result.digits, result.exponent)
+  claim root_of(top.value(), bottom, place).is_worked_to(result.digits, result.exponent, 18)
   claim result.is_bounded()
   claim never panics
   claim terminates

@@ -7,7 +7,7 @@ proof fn clear_of_edges(coefficient: Int, exponent: Int) {
   claim paper.is_in_range(coefficient, exponent)
 }
 
-// With the fine number cut down to its sign, the sum fits in 37 digits and rounds the same way.
+// With the fine number reduced to its sign, the sum fits in 37 digits and rounds the same way.
 proof fn far_sum_rounds_alike(
   coarse: Coefficient,
   fine: Coefficient,
@@ -31,11 +31,11 @@ proof fn far_sum_rounds_alike(
       precision,
     )
 
-  head = size(coarse) * pow10(shift)
+  lead = size(coarse) * pow10(shift)
   pow10_of_sum(count, shift)
   pow10_grows(count + shift, 37)
   pow10_grows(19, shift)
-  prove size(pow10(shift) * coarse) == head
+  prove size(pow10(shift) * coarse) == lead
   if shift < gap {
     long = coarse * pow10(gap) + fine
     pow10_of_sum(count - 1, shift)
@@ -43,7 +43,7 @@ proof fn far_sum_rounds_alike(
     pow10_of_sum(shift, gap - shift)
     pow10_grows(precision + 17, 35)
 
-    paper.cut_rounds_alike(short, long, gap - shift, 17, exponent - shift, precision)
+    paper.stand_in_rounds_alike(short, long, gap - shift, 17, exponent - shift, precision)
   }
 }
 

@@ -2,6 +2,32 @@
 
 part of workings
 
+proof fn cut_is_worked(long: Int, exponent: Int, count: Int, short: Int, precision: Int) {
+  spec unit = pow10(count)
+
+  require long >= 0, count >= 1
+  require short == long / unit + Int(long % unit != 0 and long / unit % 2 == 0)
+
+  claim if precision >= 1 and short >= pow10(precision + 1) {
+    figure(long, exponent).is_worked_to(short, exponent + count, precision)
+  }
+
+  paper.figure_is_worked(long, exponent, short, exponent + count)
+}
+
+// The first 20 digits of a whole number stand for it, however many more are written on its end.
+internal proof fn worked_on(long: Int, exponent: Int, working: Working, digit: u8) {
+  require long >= 0, digit <= 9, working.digits < pow10(20), exponent <= working.exponent < 1 << 60
+  require figure(long, exponent).is_worked_to(working.digits, working.exponent, 18)
+
+  spec next = working.followed_by(digit)
+  claim figure(10 * long + digit, exponent).is_worked_to(next.digits, next.exponent, 18)
+
+  after = working.followed_by(digit)
+  paper.figure_is_worked(long, exponent, working.digits, working.exponent)
+  paper.figure_is_worked(10 * long + digit, exponent, after.digits, after.exponent)
+}
+
 proof fn square_bound(root: Int, most: Int, bottom: Int) {
   require 0 <= root <= most, 0 < bottom <= pow10(18)
   claim 0 <= root * root * bottom <= most * most * pow10(18)
@@ -42,8 +68,8 @@ proof fn root_is_between(top: Int, bottom: Int, place: Int, scaled: Int, root: I
 // A factor that's both above and below the line makes no difference to a root's working.
 internal proof fn factor_cancels(x: Exact, top: Int, bottom: Int, factor: Int, working: Working) {
   require top >= 0, factor > 0, x == root_of(factor * top, factor * bottom, x.exponent)
-  require root_of(top, bottom, x.exponent).is_worked_to(working.digits, working.exponent)
-  claim x.is_worked_to(working.digits, working.exponent)
+  require root_of(top, bottom, x.exponent).is_worked_to(working.digits, working.exponent, 18)
+  claim x.is_worked_to(working.digits, working.exponent, 18)
 
   n = size(working.digits)
   against_without_factor(top, bottom, factor, x.exponent, n - 1, working.exponent)

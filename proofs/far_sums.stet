@@ -1,10 +1,11 @@
-// Lemmas about cutting off digits that are too far down to affect the rounding.
+// Lemmas about rounding a short figure in place of a long one that's near it, for a sum whose
+// operands are far apart.
 
 part of paper
 
-// `short` can stand for `long` with its last `count` digits cut off. Either those were all zeros,
-// or the two lie between the same two multiples of 10^grid.
-pub spec fn is_cut(short: Int, long: Int, count: Int, grid: Int) -> Bool {
+// `short` can stand for `long` without its last `count` digits. Either those are all zeros, or the
+// two lie between the same two multiples of 10^grid.
+pub spec fn is_stand_in(short: Int, long: Int, count: Int, grid: Int) -> Bool {
   below = size(short) / pow10(grid) * pow10(grid)
   count >= 0
     and grid >= 0
@@ -14,8 +15,8 @@ pub spec fn is_cut(short: Int, long: Int, count: Int, grid: Int) -> Bool {
         and below * pow10(count) < size(long) < (below + pow10(grid)) * pow10(count)))
 }
 
-// Such a cut changes no comparison with a figure that's at least as coarse as the grid.
-proof fn cut_against(
+// Such a stand-in changes no comparison with a figure that's at least as coarse as the grid.
+proof fn stand_in_against(
   short: Int,
   long: Int,
   count: Int,
@@ -24,7 +25,7 @@ proof fn cut_against(
   digits: Int,
   place: Int,
 ) {
-  require is_cut(short, long, count, grid), place >= exponent + grid
+  require is_stand_in(short, long, count, grid), place >= exponent + grid
   claim figure(short, exponent).against(digits, place)
     == figure(long, exponent - count).against(digits, place)
 
@@ -40,15 +41,15 @@ proof fn cut_against(
   scaling_keeps_order(mark, whole * pow10(grid) + pow10(grid), pow10(count))
 }
 
-proof fn cut_is_long(short: Int, grid: Int, exponent: Int, precision: Int) {
+proof fn stand_in_is_long(short: Int, grid: Int, exponent: Int, precision: Int) {
   require grid >= 0, precision >= 1, size(short) >= pow10(precision + grid)
   claim figure(short, exponent).against(pow10(precision), exponent + grid) >= 0
 
   pow10_of_sum(precision, grid)
 }
 
-// If rounding drops more digits than the grid has, the cut changes no answer.
-proof fn cut_answer(
+// If rounding drops more digits than the grid has, the stand-in changes no answer.
+proof fn stand_in_answer(
   short: Int,
   long: Int,
   count: Int,
@@ -58,7 +59,9 @@ proof fn cut_answer(
   place: Int,
   precision: Int,
 ) {
-  require is_cut(short, long, count, grid), precision >= 1, size(short) >= pow10(precision + grid)
+  require is_stand_in(short, long, count, grid),
+    precision >= 1,
+    size(short) >= pow10(precision + grid)
   require figure(short, exponent).has_answer(digits, place, precision)
   claim figure(long, exponent - count).has_answer(digits, place, precision)
   claim figure(long, exponent - count).equals(digits, place)
@@ -68,21 +71,21 @@ proof fn cut_answer(
   n = size(digits)
   least = pow10(precision - 1)
   limit = pow10(precision)
-  cut_is_long(short, grid, exponent, precision)
+  stand_in_is_long(short, grid, exponent, precision)
   against_larger(x, 10 * n + 5, place - 1, limit, place)
   if place <= exponent + grid { against_coarser(x, limit, place, exponent + grid) }
-  cut_against(short, long, count, grid, exponent, n, place)
-  cut_against(short, long, count, grid, exponent, 10 * n - 5, place - 1)
-  cut_against(short, long, count, grid, exponent, 10 * n + 5, place - 1)
+  stand_in_against(short, long, count, grid, exponent, n, place)
+  stand_in_against(short, long, count, grid, exponent, 10 * n - 5, place - 1)
+  stand_in_against(short, long, count, grid, exponent, 10 * n + 5, place - 1)
   if place - 1 > exponent + grid {
-    cut_against(short, long, count, grid, exponent, 100 * least - 5, place - 2)
+    stand_in_against(short, long, count, grid, exponent, 100 * least - 5, place - 2)
   } else {
-    cut_against(short, long, count, grid, exponent, limit, place - 1)
+    stand_in_against(short, long, count, grid, exponent, limit, place - 1)
     against_larger(figure(long, exponent - count), 100 * least - 5, place - 2, limit, place - 1)
   }
 }
 
-proof fn cut_reaches(
+proof fn stand_in_reaches(
   short: Int,
   long: Int,
   count: Int,
@@ -91,17 +94,19 @@ proof fn cut_reaches(
   limit: Int,
   precision: Int,
 ) {
-  require is_cut(short, long, count, grid), precision >= 1, size(short) >= pow10(precision + grid)
+  require is_stand_in(short, long, count, grid),
+    precision >= 1,
+    size(short) >= pow10(precision + grid)
   claim figure(short, exponent).reaches(limit, precision)
     == figure(long, exponent - count).reaches(limit, precision)
 
   nines = 10 * pow10(precision) - 5
   edge = limit - precision - 1
   if edge >= exponent + grid {
-    cut_against(short, long, count, grid, exponent, nines, edge)
+    stand_in_against(short, long, count, grid, exponent, nines, edge)
   } else {
-    cut_is_long(short, grid, exponent, precision)
-    cut_against(short, long, count, grid, exponent, pow10(precision), exponent + grid)
+    stand_in_is_long(short, grid, exponent, precision)
+    stand_in_against(short, long, count, grid, exponent, pow10(precision), exponent + grid)
     against_larger(
       figure(short, exponent),
       nines,
@@ -121,22 +126,8 @@ proof fn cut_reaches(
   }
 }
 
-// Neither value is zero, and whatever rounding `cut` gives is right for `whole` too.
-pub spec fn rounds_alike(cut: Exact, whole: Exact, precision: Int) -> Bool {
-  cut.numerator != 0
-    and whole.numerator != 0
-    and cut.overflows(precision) == whole.overflows(precision)
-    and cut.underflows(precision) == whole.underflows(precision)
-    and every digits: Int, place: Int {
-      if cut.has_answer(digits, place, precision) {
-        whole.has_answer(digits, place, precision)
-          and whole.equals(digits, place) == cut.equals(digits, place)
-      }
-    }
-}
-
 // So the short figure can be rounded in place of the long one.
-pub proof fn cut_rounds_alike(
+pub proof fn stand_in_rounds_alike(
   short: Int,
   long: Int,
   count: Int,
@@ -144,21 +135,23 @@ pub proof fn cut_rounds_alike(
   exponent: Int,
   precision: Int,
 ) {
-  require is_cut(short, long, count, grid), precision >= 1, size(short) >= pow10(precision + grid)
+  require is_stand_in(short, long, count, grid),
+    precision >= 1,
+    size(short) >= pow10(precision + grid)
 
   claim rounds_alike(figure(short, exponent), figure(long, exponent - count), precision)
 
-  cut = figure(short, exponent)
+  stand_in = figure(short, exponent)
   whole = figure(long, exponent - count)
   prove every digits: Int, place: Int {
-    if cut.has_answer(digits, place, precision) {
+    if stand_in.has_answer(digits, place, precision) {
       whole.has_answer(digits, place, precision)
-        and whole.equals(digits, place) == cut.equals(digits, place)
+        and whole.equals(digits, place) == stand_in.equals(digits, place)
     }
   } by {
-    cut_answer(short, long, count, grid, exponent, digits, place, precision)
+    stand_in_answer(short, long, count, grid, exponent, digits, place, precision)
   }
 
-  cut_reaches(short, long, count, grid, exponent, 1000, precision)
-  cut_reaches(short, long, count, grid, exponent, -999, precision)
+  stand_in_reaches(short, long, count, grid, exponent, 1000, precision)
+  stand_in_reaches(short, long, count, grid, exponent, -999, precision)
 }
