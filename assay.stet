@@ -5,7 +5,8 @@
 
 pub module
 
-part context, series, summary, text, proofs/context, proofs/text
+part arithmetic, context, places, series, summary, text
+part answers, proofs/assay
 
 import decimal
 import ./digits { Length, count_digits, power_as_fraction, power_of_ten, wide_power_of_ten }
@@ -87,16 +88,13 @@ pub fn Number.new(coefficient: Int, exponent: Int) -> Number fails Problem {
   Number { coefficient: digits, exponent }
 }
 
-spec fn Number.is_exactly(self, written: Exact) -> Bool {
-  figure(@coefficient, @exponent) == written
+// With such an exponent, a number is in range however many digits it has.
+inline fn is_clear_of_edges(exponent: Int) -> Bool {
+  min_exponent <= exponent <= max_exponent - max_precision
 }
 
-// Why a Number can't have just the digits that were written, if it can't.
-spec fn holding_problem(written: Exact) -> Problem? {
-  if size(written.numerator) >= pow10(18) { return :too_many_digits }
-  if paper.is_too_large(written.numerator, written.exponent) { return :overflow }
-  if paper.is_too_small(written.numerator, written.exponent) { return :underflow }
-  none
+inline fn Number.as_working(self) -> Working {
+  Working { digits: @coefficient, exponent: @exponent }
 }
 
 // Returns -1, 0 or 1 as this number is less than, equal to or greater than the other in value.

@@ -1,7 +1,7 @@
 // Makes the numbers that tests try, and checks their answers. Evenly drawn digits would seldom give
 // a tie, a long carry or the edge of the range, so these favor them.
 import random { Rng }
-import ./assay { Context, Number, Problem, Series }
+import ./assay { Context, Number, Precision, Problem, Series }
 import ./longhand { Answer, Figure, figure }
 
 pub fn any_digits(edit rng: Rng, count: Int) -> Text {
@@ -94,4 +94,11 @@ pub fn repeated(readings: Str, copies: Int) -> Series {
   }
 
   series
+}
+
+// Prints what a call gives in a fresh context, and whether it raised the flag.
+pub fn outcome(precision: Precision, call: fn(edit Context) -> Number fails Problem) -> Text {
+  var context = Context.new(precision)
+  answer = "{call(edit context)}" catch problem { problem.name }
+  if context.is_inexact { "{answer} inexact" } else { answer }
 }

@@ -29,13 +29,6 @@ pub type Series {
     ledger.is_extreme(@high, @readings, 1) and @tally.greatest == ledger.written_out(@high, @place)
   }
 
-// Why one series can't hold all of these readings, if it can't.
-spec fn taking_problem(readings: [Number]) -> Problem? {
-  if readings.size > 1_000_000_000 { return :too_many_readings }
-  if not ledger.fits(ledger.column(readings)) { return :too_many_digits }
-  none
-}
-
 pub fn Series.new() -> Series {
   claim never allocates
   claim terminates

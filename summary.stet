@@ -6,25 +6,6 @@ part of assay
 // divides by the count less one.
 pub type Statistic = total | range | mean | standard_deviation
 
-spec fn Statistic.true_value(self, readings: [Number]) -> Exact {
-  opaque
-
-  match self {
-    :total => ledger.total(readings)
-    :range => ledger.range(readings)
-    :mean => ledger.mean(readings)
-    :standard_deviation => ledger.standard_deviation(readings)
-  }
-}
-
-spec fn Statistic.fewest_readings(self) -> Int {
-  match self {
-    :total => 0
-    :range | :mean => 1
-    :standard_deviation => 2
-  }
-}
-
 // Works the statistic out from all of the readings, and rounds it once to the precision. An exact
 // one is written out to the series' place, or further if it needs more digits.
 pub fn Context.summarize(edit self, series: Series, statistic: Statistic) -> Number fails Problem {

@@ -1,6 +1,7 @@
+import big { Integer }
 import random
-import ./longhand
-import ./samples { any_digits, any_number, on_paper }
+import ./longhand { Figure }
+import ./samples { any_digits, any_number, expect_answer, on_paper, outcome }
 
 fn parts(text: Str) -> (Int, Int) {
   number = Number.parse(text)
@@ -133,6 +134,49 @@ test "any printed number reads back the same" (seed: u64) {
   for _ in 0..100 {
     number = any_number(edit rng)
     expect Number.parse("{number}") == number
+  }
+}
+
+fn parsed(precision: Precision, text: Str) -> Text {
+  outcome(precision, (edit context) => context.parse(text))
+}
+
+test parsed {
+  9, "2.50"                           => "2.50"
+  2, "2.5000000000000000000000000"    => "2.5"
+  1, "2.5000000000000000000000000"    => "2 inexact"
+  1, "-2.5000000000000000000000001"   => "-3 inexact"
+  18, "3.14159265358979323846264338"  => "3.14159265358979324 inexact"
+  18, "1.000000000000000005000000001" => "1.00000000000000001 inexact"
+  2, "9.95e999"                       => "overflow"
+  2, "1e-99999999999999999999999"     => "underflow"
+  2, "0e99999999999999999999999"      => "0e999"
+  2, "1.23456789012345678901234x"     => "malformed"
+}
+
+test "digits beyond the twentieth still break a tie and raise the flag" {
+  expect parsed(18, "-0.000123456789012345678500000") == "-0.000123456789012345678 inexact"
+  expect parsed(18, "-0.000123456789012345678500001") == "-0.000123456789012345679 inexact"
+  expect parsed(18, "0.000123456789012345678000000") == "0.000123456789012345678"
+}
+
+test "reading long text agrees with longhand" (seed: u64) {
+  var rng = random.new(seed)
+  for _ in 0..100 {
+    var context = Context { precision: min(1 + rng.below(24), 18), is_inexact: rng.chance(0.2) }
+    sign = if rng.chance(0.5) { "-" } else { "" }
+    digits = "0".repeat(rng.below(3)) + any_digits(edit rng, rng.between(1, 45))
+    point = rng.between(0, digits.size)
+    exponent = rng.between(-1, 1) * 999 + rng.between(-30, 30)
+    text = "{sign}{digits[..point]}.{digits[point..]}e{exponent}"
+
+    full = Figure {
+      digits: Integer.parse_decimal(sign + digits) else panic("those are digits"),
+      exponent: exponent - (digits.size - point),
+    }
+
+    answer = longhand.to_precision(full, context.precision)
+    expect_answer(edit context, answer, (edit it) => it.parse(text))
   }
 }
 
