@@ -154,14 +154,14 @@ Proved of a series, for every list of readings:
 - **No crashes or allocation.** Every call finishes, and never panics. In a native build none allocates, so more readings take no more memory. Allocation is checked as it is for arithmetic.
 
 Where the proofs stop:
-- They rest on our own definitions of a right answer (paper.stet), of a written number (notation.stet) and of a series' true figures (ledger.stet). That these mean what a technician would is only tested. As a check, proved.stet shows that only one figure counts as the right answer. It also shows that no other figure is nearer, though that proof leaves out standard deviations.
+- They rest on our own definitions of a right answer, of a written number and of a series' true figures, which are in definitions/. That these mean what a technician would is only tested. As a check, proved.stet shows that only one figure counts as the right answer. It also shows that no other figure is nearer, though that proof leaves out standard deviations.
 - In text, an exponent beyond ±2^56 is read as that limit. No text has enough digits for that to change an answer, but this isn't proved.
 - They trust the compiler and std, and don't cover running out of memory while printing.
 - A precision outside 1 to 18 panics, whether you give it to `Context.new` or set it later. If it's a literal, it doesn't compile. `Precision.of(n)` returns none for it instead.
 - The build keeps some run-time guards that the proofs show can't fail, and Stet lists those as unproved in a program that imports the package. `stet prove deps` proves the claims there.
 
 Only tested:
-- Each operation's result, zeros, flag and errors match a slow longhand version that uses big integers (longhand.tests), on inputs that favor ties, carries and the edges of the range. The five arithmetic operations, `compare` and `context.parse` also match Python's decimal module on 420,000 cases, allowing for the choices above. Their plain figures match its fixed-point format, character for character.
+- Each operation's result, zeros, flag and errors match a slow longhand version that uses big integers (test_support/longhand.tests), on inputs that favor ties, carries and the edges of the range. The five arithmetic operations, `compare` and `context.parse` also match Python's decimal module on 420,000 cases, allowing for the choices above. Their plain figures match its fixed-point format, character for character.
 - Reading and printing match plain versions at every length and position of the point, and on short texts of signs, points, digits and e's.
 - A series' figures, zeros, flag and errors match the longhand version, which keeps every reading. They also match Python's fractions and decimal modules on 60,000 cases, with counts of up to a billion.
 - Readings that fit in one series are never refused along the way, however they're shuffled and split.

@@ -5,14 +5,14 @@
 
 pub module
 
-part arithmetic, context, places, series, summary, text
-part answers, proofs/assay
+part api/arithmetic, api/context, api/places, api/series, api/summary, api/text
+part definitions/answers, proofs/assay
 
 import decimal
+import ./definitions/ledger
+import ./definitions/notation
+import ./definitions/paper { Exact, figure, size }
 import ./digits { Length, count_digits, power_as_fraction, power_of_ten, wide_power_of_ten }
-import ./ledger
-import ./notation
-import ./paper { Exact, figure, size }
 import ./products
 import ./quotients
 import ./rounding { Rounded }

@@ -1,6 +1,6 @@
 import random
-import ./longhand
-import ./samples { any_number, on_paper, series_of }
+import ./test_support/longhand
+import ./test_support/samples { any_number, on_paper, series_of }
 
 test "a number has at most 18 digits" {
   sign = each(1, -1)

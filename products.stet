@@ -5,7 +5,7 @@ part proofs/products
 
 import ./assay { Coefficient, Precision }
 import ./digits { Length, Magnitude, count_digits, power_of_ten }
-import ./paper { figure, is_nearest, size }
+import ./definitions/paper { figure, is_nearest, size }
 import ./rounding { Rounded, half_to_even }
 import ./workings { Working, has_headroom }
 

@@ -1,9 +1,9 @@
 // Laws that no one function's claims can state.
 
 import ./assay { Context, Number, Precision }
-import ./ledger
-import ./notation
-import ./paper { Exact, size }
+import ./definitions/ledger
+import ./definitions/notation
+import ./definitions/paper { Exact, size }
 
 // A printed number reads back with the same digits and trailing zeros.
 pub proof fn printed_reads_back(number: Number) {

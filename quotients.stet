@@ -4,7 +4,7 @@ part proofs/quotients
 
 import ./assay { Coefficient, Precision }
 import ./digits { Magnitude, Power, power_as_fraction, power_of_ten }
-import ./paper { Exact, is_nearest, size }
+import ./definitions/paper { Exact, is_nearest, size }
 import ./rounding { Rounded }
 import ./workings { has_headroom }
 

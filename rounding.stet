@@ -6,7 +6,7 @@ import ./assay { Coefficient, Precision, max_precision }
 import ./digits {
   Length, Magnitude, Power, count_wide_digits, has_at_most, power_of_ten, wide_power_of_ten,
 }
-import ./paper { Exact, figure, is_nearest, size }
+import ./definitions/paper { Exact, figure, is_nearest, size }
 import ./workings { Working }
 
 // The value coefficient * 10^exponent, and whether that differs from the exact result.

@@ -4,8 +4,8 @@
 part proofs/short_printing
 
 import ./digits { count_digits }
-import ./notation { last_digits }
-import ./paper
+import ./definitions/notation { last_digits }
+import ./definitions/paper
 
 const max_digits = 12
 

@@ -3,7 +3,7 @@
 
 part proofs/short_reading
 
-import ./notation { followed_by, is_plain, read_plain, spelled }
+import ./definitions/notation { followed_by, is_plain, read_plain, spelled }
 
 const min_size = 4
 const max_size = 12

@@ -4,8 +4,8 @@ part proofs/tallies
 
 import ./assay { Count, max_reading_digits }
 import ./digits { wide_power_of_ten }
-import ./ledger { fits, scaled }
-import ./paper { size }
+import ./definitions/ledger { fits, scaled }
+import ./definitions/paper { size }
 import ./wide { Wide }
 
 // A billion values of 27 digits add up to 36 digits at most, and their squares to 63.

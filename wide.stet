@@ -1,6 +1,6 @@
 // Whole numbers of up to 74 digits, for the squares behind a standard deviation. None is negative.
 
-import ./paper { size }
+import ./definitions/paper { size }
 
 const half_base: i128 = 1 << 60
 const base: i128 = half_base * half_base

@@ -5,7 +5,7 @@ part proofs/workings
 
 import ./assay { Count, Exponent, max_precision }
 import ./digits { power_of_ten, wide_power_of_ten }
-import ./paper { Exact, figure, size }
+import ./definitions/paper { Exact, figure, size }
 import ./wide { Wide }
 
 // The figure digits * 10^exponent, on its way to being rounded. It's either the true value, or

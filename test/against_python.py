@@ -91,7 +91,7 @@ def any_case():
 
 
 os.makedirs("tmp", exist_ok=True)
-subprocess.run(["stet", "build", "calculator/main.stet", "-o", "tmp/calculator"], check=True)
+subprocess.run(["stet", "build", "test_support/calculator.stet", "-o", "tmp/calculator"], check=True)
 
 cases = [any_case() for _ in range(CASES)]
 questions = "".join(" ".join(map(str, case)) + "\n" for case in cases)

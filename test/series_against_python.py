@@ -87,7 +87,7 @@ def question(precision, statistic, places, readings):
 # against_python.py builds the same program, perhaps at the same time.
 program = "tmp/series_calculator"
 os.makedirs("tmp", exist_ok=True)
-subprocess.run(["stet", "build", "calculator/main.stet", "-o", program], check=True)
+subprocess.run(["stet", "build", "test_support/calculator.stet", "-o", program], check=True)
 
 cases = [any_case() for _ in range(CASES)]
 questions = "".join(question(*case) for case in cases)

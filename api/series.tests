@@ -1,7 +1,7 @@
 import random
-import ./longhand
-import ./samples { any_readings, on_paper, repeated, series_of, tiny_figure }
-import ./wide
+import ../test_support/longhand
+import ../test_support/samples { any_readings, on_paper, repeated, series_of, tiny_figure }
+import ../wide
 
 // All that a series' figures are worked from.
 data State { count: Int, place: Int, ends: [Number; 2], sums: [i128; 3], scatter: wide.Wide }

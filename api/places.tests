@@ -1,6 +1,8 @@
 import random
-import ./longhand
-import ./samples { any_number, expect_answer, on_paper, outcome, series_of, tiny_figure }
+import ../test_support/longhand
+import ../test_support/samples {
+  any_number, expect_answer, on_paper, outcome, series_of, tiny_figure,
+}
 
 fn to_places(precision: Precision, text: Str, places: Int) -> Text {
   outcome(precision, (edit context) => context.round(Number.parse(text), places))

@@ -1,6 +1,6 @@
 import random { Rng }
-import ./longhand { Answer }
-import ./samples { any_number, expect_answer, on_paper, outcome, tiny_figure }
+import ../test_support/longhand { Answer }
+import ../test_support/samples { any_number, expect_answer, on_paper, outcome, tiny_figure }
 
 table Operation | symbol: Str {
   add           | "+"

@@ -1,7 +1,7 @@
 // Makes the numbers that tests try, and checks their answers. Evenly drawn digits would seldom give
 // a tie, a long carry or the edge of the range, so these favor them.
 import random { Rng }
-import ./assay { Context, Number, Precision, Problem, Series }
+import ../assay { Context, Number, Precision, Problem, Series }
 import ./longhand { Answer, Figure, figure }
 
 pub fn any_digits(edit rng: Rng, count: Int) -> Text {

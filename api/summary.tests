@@ -1,6 +1,8 @@
 import random { Rng }
-import ./longhand { Figure, Unrounded }
-import ./samples { any_readings, expect_answer, on_paper, repeated, series_of, tiny_figure }
+import ../test_support/longhand { Figure, Unrounded }
+import ../test_support/samples {
+  any_readings, expect_answer, on_paper, repeated, series_of, tiny_figure,
+}
 
 // Prints what a call gives in a fresh context, with a star if it raises the flag.
 fn starred(precision: Precision, call: fn(edit Context) -> Number fails Problem) -> Text {

@@ -1,7 +1,7 @@
 import big { Integer }
 import random
-import ./longhand { Figure }
-import ./samples { any_digits, any_number, expect_answer, on_paper, outcome }
+import ../test_support/longhand { Figure }
+import ../test_support/samples { any_digits, any_number, expect_answer, on_paper, outcome }
 
 fn parts(text: Str) -> (Int, Int) {
   number = Number.parse(text)

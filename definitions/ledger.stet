@@ -3,7 +3,7 @@
 
 part proofs/ledger
 
-import ./assay { Number }
+import ../assay { Number }
 import ./paper { Exact, figure, size }
 
 // The finest last place among the readings, zeros included.
