@@ -113,7 +113,7 @@ A number prints as a plain figure. That's a minus sign if it's negative, and the
 |-|-|
 | bench/laboratory.stet parses three readings, works out a fineness, compares it, keeps three totals and prints two figures. Precisions of 18 and 9 take about as long. | 1.3 s |
 | The same, with `print_to` in place of interpolation | 0.9 s |
-| bench/main.stet has only the arithmetic: a tare, a ratio, a scaling, a rounding and three totals | 0.3 s |
+| bench/arithmetic.stet has only the arithmetic: a tare, a ratio, a scaling, a rounding and three totals | 0.3 s |
 | bench/replicates.stet adds each reading to a series | 0.35 s, or 0.6 s if their places differ |
 
 The quickest cases are numbers that aren't negative, text of 4 to 12 characters with up to seven places, printed numbers of up to 12 digits, and sums that need no rounding. In a chain of products, put the running result first and the factor second.
@@ -127,7 +127,7 @@ A standard deviation takes about 10 µs, however many readings it has, and the o
 
 | Ten million | `--wasm` | `--js` |
 |-|-|-|
-| Weighings through the arithmetic of bench/main.stet | 1.3 s | 20 to 30 s |
+| Weighings through the arithmetic of bench/arithmetic.stet | 1.3 s | 20 to 30 s |
 | Readings added to a series by bench/replicates.stet | 0.8 s, or 1.2 s if their places differ | 6 s, or 23 s if their places differ |
 
 To time Wasm, use `stet run --wasm --release`. Without `--release` it's a development build, which is about five times slower.
@@ -166,5 +166,5 @@ Only tested:
 - A series' figures, zeros, flag and errors match the longhand version, which keeps every reading. They also match Python's fractions and decimal modules on 60,000 cases, with counts of up to a billion.
 - Readings that fit in one series are never refused along the way, however they're shuffled and split.
 - A program that says `must not panic` can make every call (test/importer.sh).
-- Speed in a native build. bench/laboratory.stet and bench/main.stet give the figures that Python's decimal module gave, and the second does so within ten seconds. bench/replicates.stet has the same ten seconds for thirty million readings.
+- Speed in a native build. bench/laboratory.stet and bench/arithmetic.stet give the figures that Python's decimal module gave, and the second does so within ten seconds. bench/replicates.stet has the same ten seconds for thirty million readings.
 - Long reports. Native, Wasm and JavaScript builds append the same characters, for numbers of either sign, every length and each exponent near the units. They take about as long to append to a text of 40 MB as to an empty one (test/long_report.py).

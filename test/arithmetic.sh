@@ -4,10 +4,10 @@
 set -e
 
 mkdir -p tmp
-stet build bench/main.stet -o tmp/ten_million
-timeout 10 tmp/ten_million > tmp/ten_million.txt
+stet build bench/arithmetic.stet -o tmp/arithmetic
+timeout 10 tmp/arithmetic > tmp/arithmetic.txt
 
-diff - tmp/ten_million.txt <<END
+diff - tmp/arithmetic.txt <<END
 sample 54993403.211599
 bead 5500257.067635
 ratio 0.100016670117169738
