@@ -1,6 +1,8 @@
 import random { Rng }
 import ../test_support/longhand { Answer }
-import ../test_support/samples { any_number, expect_answer, on_paper, outcome, tiny_figure }
+import ../test_support/samples {
+  any_number, any_precision, expect_answer, on_paper, outcome, tiny_figure,
+}
 
 table Operation | symbol: Str {
   add           | "+"
@@ -163,7 +165,7 @@ test "every operation agrees with longhand" (seed: u64) {
     a = any_number(edit rng)
     b = any_number(edit rng)
     for operation in Operation.all {
-      context.precision = min(1 + rng.below(24), 18)
+      context.precision = any_precision(edit rng)
       if rng.chance(0.8) { context.clear_inexact() }
       expect_longhand(edit context, operation, a, b)
     }
@@ -195,18 +197,10 @@ test "small numbers, where ties are common, agree with longhand" {
   }
 }
 
-test "dividing an exact product by a factor gives the other factor back" (a: i32, b: i16) {
-  var context = Context.new(18)
-  mass = Number.new(a, -4)
-  factor = Number.new(b, -2)
-  if b != 0 {
-    expect context.divide(context.multiply(mass, factor), factor) == mass
-  }
-
-  expect not context.is_inexact
-}
-
-test "dividing back gives the same figure, or that figure written out" (a: i32, b: i16) {
+test "dividing back is exact, and gives the same figure or that figure written out" (
+  a: i32,
+  b: i16,
+) {
   for mass_place in -6..=6 {
     for factor_place in -6..=6 {
       var context = Context.new(18)
@@ -221,6 +215,8 @@ test "dividing back gives the same figure, or that figure written out" (a: i32, 
       } else {
         expect quotient == Number.new(a * 10.pow(mass_place), 0)
       }
+
+      expect not context.is_inexact
     }
   }
 }
@@ -248,7 +244,7 @@ fn with_digits(edit rng: Rng, count: Int) -> Int {
 test "products that come close to a power of ten agree with longhand" (seed: u64) {
   var rng = random.new(seed)
   for _ in 0..30 {
-    precision = min(1 + rng.below(24), 18)
+    precision = any_precision(edit rng)
     length = rng.between(1, 18)
     b = with_digits(edit rng, length)
     closest = Int(i128(10.pow(precision - 1)) * 10.pow(length) / b)
@@ -262,7 +258,8 @@ test "products that come close to a power of ten agree with longhand" (seed: u64
 test "long products that are exact or are ties agree with longhand" (seed: u64) {
   var rng = random.new(seed)
   for _ in 0..50 {
-    precision = min(1 + rng.below(30), 18)
+    // A product's estimate is furthest out at 18 digits, so this favors that even more.
+    precision = any_precision(edit rng, extra_weight: 12)
     fives = rng.between(0, 25)
     b = 5.pow(fives) * [1, 1, 3, -1][rng.below(4)]
     a = with_digits(edit rng, precision).round_down(1 << rng.between(0, fives))
@@ -300,7 +297,7 @@ test "long quotients that are exact or are ties agree with longhand" (seed: u64)
     common = with_digits(edit rng, rng.between(1, 6))
     a = common * with_digits(edit rng, rng.between(1, 12))
     b = common * 2.pow(rng.below(17)) * 5.pow(rng.below(11))
-    var context = Context.new(min(1 + rng.below(24), 18))
+    var context = Context.new(any_precision(edit rng))
     expect_longhand(
       edit context,
       :divide,

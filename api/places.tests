@@ -1,7 +1,7 @@
 import random
 import ../test_support/longhand
 import ../test_support/samples {
-  any_number, expect_answer, on_paper, outcome, series_of, tiny_figure,
+  any_number, any_precision, expect_answer, on_paper, outcome, series_of, tiny_figure,
 }
 
 fn to_places(precision: Precision, text: Str, places: Int) -> Text {
@@ -73,7 +73,7 @@ test "an answer that stops short of the units keeps its exponent until it's roun
 test "rounding to a place agrees with longhand" (seed: u64) {
   var rng = random.new(seed)
   for _ in 0..100 {
-    var context = Context { precision: min(1 + rng.below(24), 18), is_inexact: rng.chance(0.2) }
+    var context = Context { precision: any_precision(edit rng), is_inexact: rng.chance(0.2) }
     number = any_number(edit rng)
     places = rng.between(-21, 19) - number.exponent
     answer = longhand.round(on_paper(number), places, context.precision)

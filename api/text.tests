@@ -1,7 +1,9 @@
 import big { Integer }
 import random
 import ../test_support/longhand { Figure }
-import ../test_support/samples { any_digits, any_number, expect_answer, on_paper, outcome }
+import ../test_support/samples {
+  any_digits, any_number, any_precision, expect_answer, on_paper, outcome,
+}
 
 fn parts(text: Str) -> (Int, Int) {
   number = Number.parse(text)
@@ -163,7 +165,7 @@ test "digits beyond the twentieth still break a tie and raise the flag" {
 test "reading long text agrees with longhand" (seed: u64) {
   var rng = random.new(seed)
   for _ in 0..100 {
-    var context = Context { precision: min(1 + rng.below(24), 18), is_inexact: rng.chance(0.2) }
+    var context = Context { precision: any_precision(edit rng), is_inexact: rng.chance(0.2) }
     sign = if rng.chance(0.5) { "-" } else { "" }
     digits = "0".repeat(rng.below(3)) + any_digits(edit rng, rng.between(1, 45))
     point = rng.between(0, digits.size)

@@ -32,6 +32,12 @@ pub fn any_number(edit rng: Rng) -> Number {
   Number.new(coefficient, first_place - digits.size + 1) catch e { panic("{e}") }
 }
 
+// The greatest precision is where an integer is nearest to overflowing, so it gets extra weight. By
+// default it comes up seven times as often as any other.
+pub fn any_precision(edit rng: Rng, extra_weight: Size = 6) -> Precision {
+  min(1 + rng.below(18 + extra_weight), 18)
+}
+
 pub fn on_paper(number: Number) -> Figure { figure(number.coefficient, number.exponent) }
 
 // The plain figure that has that many places, which are zeros up to its last digits.
