@@ -1,10 +1,12 @@
 #!/usr/bin/env python3
 """Compares the optimized build with Python's decimal module, which shares none of our beliefs."""
 import decimal
-import os
 import random
-import subprocess
+import sys
 from decimal import Decimal
+
+sys.path.insert(0, "test_support")
+from calculator import answer_of, any_precision, compare, exponent_of
 
 CASES = 420_000
 rng = random.Random(1)
@@ -20,20 +22,6 @@ def any_number():
     reach = rng.choice([3, 3, 25, 25, 999])
     first_place = rng.choice([-999, 999]) if rng.random() < 0.05 else rng.randint(-reach, reach)
     return number.scaleb(first_place - number.adjusted())
-
-
-def exponent_of(number):
-    return number.as_tuple().exponent
-
-
-def describe(number, is_inexact):
-    """We have no negative zero."""
-    return (number.copy_abs() if number == 0 else number).as_tuple(), is_inexact
-
-
-def printed(number):
-    """Only a number that stops short of the units has an exponent."""
-    return f"{number:e}".replace("+", "") if exponent_of(number) > 0 else f"{number:f}"
 
 
 def expected(precision, operation, a, b):
@@ -60,7 +48,7 @@ def expected(precision, operation, a, b):
         number = Decimal(0).scaleb(max(-999, min(exponent_of(number), 999)))
     if abs(number.adjusted()) > 999:
         return "overflow" if number.adjusted() > 0 else "underflow"
-    return describe(number, bool(context.flags[decimal.Inexact]))
+    return answer_of(number, bool(context.flags[decimal.Inexact]))
 
 
 def any_long_text():
@@ -87,20 +75,11 @@ def any_case():
         a, b = any_long_text()
     elif operation == "compare" and rng.random() < 0.7:
         b = close_to(a)
-    return min(rng.randint(1, 24), 18), operation, a, b
+    return any_precision(rng), operation, a, b
 
 
-os.makedirs("tmp", exist_ok=True)
-subprocess.run(["stet", "build", "test_support/calculator.stet", "-o", "tmp/calculator"], check=True)
+def question(precision, operation, a, b):
+    return f"{precision} {operation} {a} {b}"
 
-cases = [any_case() for _ in range(CASES)]
-questions = "".join(" ".join(map(str, case)) + "\n" for case in cases)
-answers = subprocess.check_output(["tmp/calculator"], input=questions, text=True).splitlines()
-assert len(answers) == CASES
 
-for case, answer in zip(cases, answers):
-    words = answer.split()
-    found = describe(Decimal(words[0]), words[1] == "true") if len(words) == 2 else answer
-    assert found == expected(*case), (case, answer, expected(*case))
-    if len(words) == 2:
-        assert words[0] == printed(Decimal(words[0])), (case, answer)
+compare([any_case() for _ in range(CASES)], question, expected)

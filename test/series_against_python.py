@@ -2,11 +2,13 @@
 """Compares a series' figures with Python's fractions and decimal modules, for counts of readings
 that are too large for the longhand version."""
 import decimal
-import os
 import random
-import subprocess
+import sys
 from decimal import Decimal
 from fractions import Fraction
+
+sys.path.insert(0, "test_support")
+from calculator import answer_of, any_precision, compare, exponent_of
 
 CASES = 60_000
 rng = random.Random(1)
@@ -49,7 +51,7 @@ def expected(precision, statistic, places, readings):
         count += copies
         if count > 10**9:
             return "too_many_readings"
-        place = min(number.as_tuple().exponent for number, _ in readings[:taken])
+        place = min(exponent_of(number) for number, _ in readings[:taken])
         values = [(int(number.scaleb(-place)), times) for number, times in readings[:taken]]
         if any(abs(value) >= 10**27 for value, _ in values):
             return "too_many_digits"
@@ -69,32 +71,19 @@ def expected(precision, statistic, places, readings):
         return "too_many_digits"
     if abs(number.adjusted()) > 999:
         return "overflow" if number.adjusted() > 0 else "underflow"
-    return (number or number.copy_abs()).as_tuple(), bool(context.flags[decimal.Inexact])
+    return answer_of(number, bool(context.flags[decimal.Inexact]))
 
 
 def any_case():
     readings = any_readings()
     statistic = rng.choice(["total", "range", "mean", "standard_deviation", "standard_deviation"])
     places = rng.choice([None, rng.randint(-4, rng.choice([3, 19])) - readings[0][0].adjusted()])
-    return min(rng.randint(1, 24), 18), statistic, places, readings
+    return any_precision(rng), statistic, places, readings
 
 
 def question(precision, statistic, places, readings):
     listed = ",".join(f"{number}*{copies}" for number, copies in readings)
-    return f"{precision} {statistic} {listed} {'-' if places is None else places}\n"
+    return f"{precision} {statistic} {listed} {'-' if places is None else places}"
 
 
-# against_python.py builds the same program, perhaps at the same time.
-program = "tmp/series_calculator"
-os.makedirs("tmp", exist_ok=True)
-subprocess.run(["stet", "build", "test_support/calculator.stet", "-o", program], check=True)
-
-cases = [any_case() for _ in range(CASES)]
-questions = "".join(question(*case) for case in cases)
-answers = subprocess.check_output([program], input=questions, text=True).splitlines()
-assert len(answers) == CASES
-
-for case, answer in zip(cases, answers):
-    words = answer.split()
-    found = (Decimal(words[0]).as_tuple(), words[1] == "true") if len(words) == 2 else answer
-    assert found == expected(*case), (case, answer, expected(*case))
+compare([any_case() for _ in range(CASES)], question, expected)
