@@ -1,27 +1,24 @@
 // Carries ten million made-up weighings through tares, ratios and totals, and times it. The figures
 // go to standard output, and the time to standard error.
 import assay { Context, Number }
+import ./dice { Dice }
 
 const weighings = 10_000_000
 
-// A linear congruential generator, so that another language can easily make the same weighings.
-type Balance { state: u64 = 1 }
-
-fn Balance.weigh(edit self, low: Int, high: Int, places: Int) -> Number {
-  @state = @state *% 6_364_136_223_846_793_005 +% 1_442_695_040_888_963_407
-  Number.new(low + Int(((@state >> 32) * u64(high - low)) >> 32), -places)
+fn weigh(edit dice: Dice, low: Int, high: Int, places: Int) -> Number {
+  Number.new(low + dice.below(high - low), -places)
 }
 
 fn main() {
-  var context = Context.new(18), balance = Balance {}
+  var context = Context.new(18), dice = Dice.new()
   var total_sample = assay.zero, total_bead = assay.zero, total_fineness = assay.zero
   thousand = Number.parse("1000")
 
   start = Clock.monotonic()
   for _ in 0..weighings {
-    tare = balance.weigh(200_000, 250_000, 4)
-    gross = balance.weigh(26_000_000, 30_000_000, 6)
-    bead = balance.weigh(100_000, 999_999, 6)
+    tare = weigh(edit dice, 200_000, 250_000, 4)
+    gross = weigh(edit dice, 26_000_000, 30_000_000, 6)
+    bead = weigh(edit dice, 100_000, 999_999, 6)
 
     sample = context.subtract(gross, tare)
     fineness = context.round(context.multiply(context.divide(bead, sample), thousand), 2)

@@ -4,6 +4,7 @@
 //
 // Usage: laboratory [REPEATS] [print_to]. It prints by interpolation unless it's given `print_to`.
 import assay { Context, Number }
+import ./dice { Dice }
 
 // The readings come a sheet at a time, and no two sheets are alike.
 const sheets = 2_000
@@ -55,18 +56,10 @@ fn Run.work(edit self, sheet: [Weighing], edit report: Text, is_direct: Bool) {
   }
 }
 
-// A linear congruential generator, so that another language can easily make the same weighings.
-type Dice { state: u64 = 1 }
-
-fn Dice.below(edit self, limit: Int) -> Int {
-  @state = @state *% 6_364_136_223_846_793_005 +% 1_442_695_040_888_963_407
-  Int(((@state >> 32) * u64(limit)) >> 32)
-}
-
 // Returns a mass from 1 g to 400 g, in micrograms. It's as likely to have 1, 2 or 3 whole digits.
-fn Dice.mass(edit self) -> Int {
-  least = 10.pow(6 + @below(3))
-  least + @below(min(9 * least, 300_000_000))
+fn any_mass(edit dice: Dice) -> Int {
+  least = 10.pow(6 + dice.below(3))
+  least + dice.below(min(9 * least, 300_000_000))
 }
 
 // What a balance prints for a mass in micrograms. It has 4 to 9 digits.
@@ -74,32 +67,32 @@ fn reading(mass: Int, places: Int) -> Text {
   "{mass / 1_000_000}.{(mass % 1_000_000 / 10.pow(6 - places)).zero_pad(places)}"
 }
 
-fn Dice.weighing(edit self) -> Weighing {
-  var tare = @mass(), sample = @mass()
-  share = 300 + @below(700)
-  var bead = sample * share / 1000 + @below(1000)
+fn any_weighing(edit dice: Dice) -> Weighing {
+  var tare = any_mass(edit dice), sample = any_mass(edit dice)
+  share = 300 + dice.below(700)
+  var bead = sample * share / 1000 + dice.below(1000)
 
   // One time in ten, the masses are round enough for the quotient to be exact.
-  if @below(10) == 0 {
+  if dice.below(10) == 0 {
     tare -= tare % 1000
     sample -= sample % 100_000
     bead = sample * (share / 10) / 100
   }
 
   Weighing {
-    tare: reading(tare, 3 + @below(4)),
-    gross: reading(tare + sample, 3 + @below(4)),
-    bead: reading(bead, 3 + @below(4)),
-    balance: @below(factors.size),
-    places: 1 + @below(2),
+    tare: reading(tare, 3 + dice.below(4)),
+    gross: reading(tare + sample, 3 + dice.below(4)),
+    bead: reading(bead, 3 + dice.below(4)),
+    balance: dice.below(factors.size),
+    places: 1 + dice.below(2),
   }
 }
 
 fn run_once(is_direct: Bool) -> [Run; 2] {
   var runs = [Run { working: Context.new(18) }, Run { working: Context.new(9) }]
-  var dice = Dice {}, report = ""
+  var dice = Dice.new(), report = ""
   for _ in 0..sheets {
-    sheet = List.filled_by(weighings_per_sheet, _ => dice.weighing())
+    sheet = List.filled_by(weighings_per_sheet, _ => any_weighing(edit dice))
     for edit run in runs {
       report.clear()
       start = Clock.monotonic()
