@@ -25,10 +25,15 @@ internal inline fn multiply(
     return product
   }
 
-  multiply_any(a, b, exponent, precision)
+  multiply_in_general(a, b, exponent, precision)
 }
 
-fn multiply_any(a: Coefficient, b: Coefficient, exponent: Int, precision: Precision) -> Rounded {
+fn multiply_in_general(
+  a: Coefficient,
+  b: Coefficient,
+  exponent: Int,
+  precision: Precision,
+) -> Rounded {
   proved require has_headroom(exponent)
   claim result.answers(figure(a * b, exponent), precision)
   claim never panics

@@ -133,9 +133,9 @@ internal inline fn to_place(working: Working, place: Int, precision: Precision) 
   }
 
   (nearest, is_inexact) = if is_short(digits) {
-    divide_short(Int(digits).abs(), power_of_ten(dropped))
+    short_in_units(Int(digits).abs(), power_of_ten(dropped))
   } else {
-    try divide_long(digits.abs(), wide_power_of_ten(dropped))
+    try long_in_units(digits.abs(), wide_power_of_ten(dropped))
   }
 
   proof nearest_fits(digits, exponent, place, precision, nearest)
@@ -150,7 +150,7 @@ inline fn is_short(digits: i128) -> Bool { -coefficient_limit < digits < coeffic
 
 // Returns magnitude / unit, rounded, and whether that's inexact. `drop_digits` gives the same, but
 // in JavaScript its reciprocal takes longer than dividing.
-inline fn divide_short(magnitude: Magnitude, unit: Power) -> (Int, Bool) {
+inline fn short_in_units(magnitude: Magnitude, unit: Power) -> (Int, Bool) {
   proved require unit % 2 == 0
   claim result.0 >= 0 and is_nearest(result.0, magnitude, unit)
   claim result.1 == (magnitude != result.0 * unit)
@@ -161,7 +161,7 @@ inline fn divide_short(magnitude: Magnitude, unit: Power) -> (Int, Bool) {
 }
 
 // Does the same for any working's digits. It returns none if no precision has room for the answer.
-fn divide_long(magnitude: i128, unit: i128) -> (Int, Bool)? {
+fn long_in_units(magnitude: i128, unit: i128) -> (Int, Bool)? {
   proved require magnitude >= 0, 0 < unit <= pow10(37)
   claim if result is some((nearest, is_inexact)) {
     nearest >= 0
@@ -205,11 +205,12 @@ fn make_reciprocals() -> [u64; 19] {
   table
 }
 
-type Half = Int where 0 < it <= 500_000_000_000_000_000
+// Half of the place that's being rounded to, counted in the place of the last digit that's dropped.
+type HalfUnit = Int where 0 < it <= 500_000_000_000_000_000
 
 // Returns the whole number that's nearest to quotient + remainder / (2 * half). The quotient may be
 // an estimate, if it's as close as the `require` asks.
-pub inline fn half_to_even(quotient: Int, remainder: Int, half: Half) -> Int {
+pub inline fn half_to_even(quotient: Int, remainder: Int, half: HalfUnit) -> Int {
   require quotient < Int.max_value(), -half < remainder < 3 * half
 
   // The result is within a half of the true value, and it's even if it's just that far.

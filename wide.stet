@@ -6,7 +6,7 @@ const half_base: i128 = 1 << 60
 const base: i128 = half_base * half_base
 
 type Limb = i128 where 0 <= it < base
-type Half = i128 where 0 <= it < half_base
+type HalfLimb = i128 where 0 <= it < half_base
 
 // The value high * base + low. The base leaves an i128 room for carries.
 internal type Wide { high: i128, low: Limb }
@@ -37,7 +37,7 @@ inline fn product(a: Limb, b: Limb) -> Wide {
   Wide { high: a_high * b_high + middle / half_base + low / base, low: low % base }
 }
 
-inline fn halves(n: Limb) -> (Half, Half) { (n / half_base, n % half_base) }
+inline fn halves(n: Limb) -> (HalfLimb, HalfLimb) { (n / half_base, n % half_base) }
 
 internal inline fn Wide.times(self, factor: i128) -> Wide {
   proved require @value() >= 0, 0 <= factor <= pow10(36), @value() * factor <= pow10(74)

@@ -37,7 +37,7 @@ pub inline fn Context.add(edit self, a: Number, b: Number) -> Number fails Probl
     return Number { coefficient, exponent }
   }
 
-  @add_wide(a, b)
+  @add_in_general(a, b)
 }
 
 pub inline fn Context.subtract(edit self, a: Number, b: Number) -> Number fails Problem {
@@ -53,7 +53,7 @@ pub inline fn Context.subtract(edit self, a: Number, b: Number) -> Number fails 
 }
 
 // Adds any two numbers, even if their sum has to be rounded or is near the edge of the range.
-fn Context.add_wide(edit self, a: Number, b: Number) -> Number fails Problem {
+fn Context.add_in_general(edit self, a: Number, b: Number) -> Number fails Problem {
   spec exact = paper.sum(a.coefficient, a.exponent, b.coefficient, b.exponent)
   claim if succeeds { @has_answered(exact, result, old self) }
   claim if fails problem { @has_refused(exact, problem, old self) }
@@ -117,10 +117,10 @@ pub inline fn Context.divide(edit self, a: Number, b: Number) -> Number fails Pr
   if a.coefficient > 0 and b.coefficient > 0 { return @accept(divide_magnitudes(a, b, @precision)) }
 
   if b.coefficient == 0 { fail :division_by_zero }
-  @accept(divide_signed(a, b, @precision))
+  @accept(divide_in_general(a, b, @precision))
 }
 
-fn divide_signed(a: Number, b: Number, precision: Precision) -> Rounded {
+fn divide_in_general(a: Number, b: Number, precision: Precision) -> Rounded {
   proved require b.coefficient != 0
   spec exact = paper.quotient(a.coefficient, a.exponent, b.coefficient, b.exponent)
   claim result.answers(exact, precision)

@@ -35,11 +35,11 @@ pub inline fn Context.round(edit self, number: Number, places: Int) -> Number fa
     }
   }
 
-  @round_any(number, places)
+  @round_in_general(number, places)
 }
 
 // Also handles adding zeros, the edges of the range and the failures.
-fn Context.round_any(edit self, number: Number, places: Int) -> Number fails Problem {
+fn Context.round_in_general(edit self, number: Number, places: Int) -> Number fails Problem {
   spec exact = figure(number.coefficient, number.exponent)
   claim if succeeds {
     @has_rounded(exact, places, result, old self) and result.fits(@precision)

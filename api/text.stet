@@ -14,12 +14,12 @@ pub inline fn Number.parse(text: Str) -> Number fails Problem {
     fails :malformed
   }
 
-  (coefficient, exponent) = read_by_words(text) else return parse_any_form(text)
+  (coefficient, exponent) = read_by_words(text) else return parse_in_general(text)
   proof clear_of_edges(coefficient, exponent)
   Number { coefficient, exponent }
 }
 
-fn parse_any_form(text: Str) -> Number fails Problem {
+fn parse_in_general(text: Str) -> Number fails Problem {
   claim never panics
   claim if notation.read(text) is some(written) {
     (if succeeds { result.is_exactly(written) })
@@ -71,12 +71,12 @@ fn scan(text: Str) -> Working fails Problem {
   is_negative = text.starts_with("-")
   unsigned = text.bytes[Int(is_negative or text.starts_with("+"))..]
   (digits, exponent) =
-    read_by_words(unsigned) else read_by_bytes(unsigned) else return scan_long(text)
+    read_by_words(unsigned) else read_by_bytes(unsigned) else return scan_in_general(text)
   Working { digits: if is_negative { -digits } else { digits }, exponent }
 }
 
-// Does the same for any text, including one that has an exponent.
-fn scan_long(text: Str) -> Working fails Problem {
+// Also handles an exponent, over 18 digits and malformed text.
+fn scan_in_general(text: Str) -> Working fails Problem {
   claim never panics
   claim if notation.read(text) is some(exact) {
     succeeds and exact.is_worked_to(result.digits, result.exponent, 18)
@@ -129,18 +129,18 @@ Number is Shown {
     claim never panics
     claim terminates
 
-    short = short_printing.print(@coefficient, @exponent) else return @text_in_any_form()
+    short = short_printing.print(@coefficient, @exponent) else return @text_in_general()
     var printed: Text = short.characters.as_str()
     printed.truncate(short.size)
     printed
   }
 }
 
-fn Number.text_in_any_form(self) -> Text {
+fn Number.text_in_general(self) -> Text {
   claim result == notation.write(@coefficient, @exponent)
 
   var printed = ""
-  @print_any_form_to(edit printed)
+  @print_in_general(edit printed)
   printed
 }
 
@@ -150,11 +150,11 @@ pub inline fn Number.print_to(self, edit out: Text) {
   claim never panics
   claim terminates
 
-  short = short_printing.print(@coefficient, @exponent) else return @print_any_form_to(edit out)
+  short = short_printing.print(@coefficient, @exponent) else return @print_in_general(edit out)
   short.add_to(edit out)
 }
 
-fn Number.print_any_form_to(self, edit out: Text) {
+fn Number.print_in_general(self, edit out: Text) {
   claim out == old out + notation.write(@coefficient, @exponent)
 
   if @coefficient < 0 { out.push('-') }
