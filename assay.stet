@@ -19,7 +19,7 @@ import ./rounding { Rounded }
 import ./short_printing
 import ./short_reading { read_by_bytes, read_by_words }
 import ./tallies { Tally }
-import ./workings { Working }
+import ./workings { Working, max_working_digits }
 
 // The most digits that a number can have. A product of two such numbers fits in an i128.
 pub const max_precision = 18
@@ -116,6 +116,9 @@ pub inline fn Number.compare(self, other: Number) -> Int {
   gap = (@exponent - other.exponent).clamp(-max_precision, max_precision)
   (own_scale, other_scale) = power_as_fraction(gap)
   difference = i128(@coefficient) * own_scale - i128(other.coefficient) * other_scale
+
+  // This is its sign, with no branch. The shift gives -1 if it's negative and 0 if it isn't, and
+  // -1 | 1 is still -1.
   Int(difference >> 127) | Int(difference != 0)
 }
 

@@ -103,13 +103,16 @@ pub inline fn has_at_most(magnitude: Magnitude, count: Length) -> Bool {
   (count > 15 and magnitude < 1_000_000_000_000_000) or magnitude < power_of_ten(count)
 }
 
+// Each bit is worth log10(2) of a decimal digit, which is very nearly this many 4096ths.
+pub const digits_per_4096_bits = 1233
+
 pub fn count_wide_digits(magnitude: i128) -> Int {
   require magnitude >= 0
   claim has_digits(magnitude, result)
 
   high = Int(magnitude >> 64)
   width = if high == 0 { (u64.wrap(magnitude) | 1).bit_width() } else { 64 + high.bit_width() }
-  estimate = (width * 1233) >> 12
+  estimate = (width * digits_per_4096_bits) >> 12
   prove 1 <= width <= 127
   proof width_bounds(high)
   prove high == magnitude / (1 << 64)
@@ -124,7 +127,7 @@ proof fn digits_of_width(width: Int) {
   require 1 <= width <= 127
 
   // The widths are few enough to check one at a time.
-  spec estimate = (width * 1233) >> 12
+  spec estimate = (width * digits_per_4096_bits) >> 12
   claim pow10(estimate - 1) <= 1 << (width - 1) and 1 << width <= pow10(estimate + 1) by {
     cases width
   }

@@ -3,7 +3,7 @@
 part proofs/quotients
 
 import ./assay { Coefficient, Precision }
-import ./digits { Magnitude, Power, power_as_fraction, power_of_ten }
+import ./digits { Magnitude, Power, digits_per_4096_bits, power_as_fraction, power_of_ten }
 import ./definitions/paper { Exact, is_nearest, size }
 import ./rounding { Rounded }
 import ./workings { has_headroom }
@@ -129,9 +129,9 @@ const balances: Balances = make_balances()
 fn make_balances() -> Balances {
   var made = Balances { exponents: [0; 127], dividend_scales: [1; 127], divisor_scales: [1; 127] }
 
-  // A magnitude has 1 to 60 bits, and 1233 / 4096 is nearly log10(2).
+  // A magnitude has 1 to 60 bits. Adding 2048 rounds to the nearest digit.
   for gap in -59..=59 {
-    exponent = (gap * 1233 + 2048) >> 12
+    exponent = (gap * digits_per_4096_bits + 2048) >> 12
     made.exponents[gap + 63] = i8(exponent)
     (made.divisor_scales[gap + 63], made.dividend_scales[gap + 63]) = power_as_fraction(exponent)
   }

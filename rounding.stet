@@ -7,7 +7,7 @@ import ./digits {
   Length, Magnitude, Power, count_wide_digits, has_at_most, power_of_ten, wide_power_of_ten,
 }
 import ./definitions/paper { Exact, figure, is_nearest, size }
-import ./workings { Working }
+import ./workings { Working, max_working_digits }
 
 // The value coefficient * 10^exponent, and whether that differs from the exact result.
 pub data Rounded { coefficient: Coefficient, exponent: Int, is_inexact: Bool }
@@ -128,7 +128,7 @@ internal inline fn to_place(working: Working, place: Int, precision: Precision) 
   // Dropping more digits than it can have leaves under a tenth of the place.
   dropped = place - exponent
   proof dropping_rounds(digits, exponent, place, precision)
-  if dropped > max_precision and (is_short(digits) or dropped > 37) {
+  if dropped > max_precision and (is_short(digits) or dropped > max_working_digits) {
     return Rounded { coefficient: 0, exponent: place, is_inexact: true }
   }
 
@@ -162,7 +162,7 @@ inline fn short_in_units(magnitude: Magnitude, unit: Power) -> (Int, Bool) {
 
 // Does the same for any working's digits. It returns none if no precision has room for the answer.
 fn long_in_units(magnitude: i128, unit: i128) -> (Int, Bool)? {
-  proved require magnitude >= 0, 0 < unit <= pow10(37)
+  proved require magnitude >= 0, 0 < unit <= pow10(max_working_digits)
   claim if result is some((nearest, is_inexact)) {
     nearest >= 0
       and is_nearest(nearest, magnitude, unit)

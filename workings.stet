@@ -13,8 +13,12 @@ import ./wide { Wide }
 // claims say that the true value `is_worked_to` it.
 internal data Working { digits: i128, exponent: Int }
 
+// A working's digits never go beyond this, which is room for a product of two numbers, or for a sum
+// whose operands are 18 places apart. An i128 holds one digit more.
+pub const max_working_digits = 2 * max_precision + 1
+
 internal spec fn Working.is_bounded(self) -> Bool {
-  size(@digits) < pow10(37) and has_headroom(@exponent)
+  size(@digits) < pow10(max_working_digits) and has_headroom(@exponent)
 }
 
 // Rounding moves an exponent by a few dozen at most, so one of these can't overflow.

@@ -74,11 +74,11 @@ fn Context.add_far_apart(edit self, coarse: Number, fine: Number) -> Number fail
 
   if coarse.coefficient == 0 { return @round_once(fine.as_working()) }
 
-  // The coarse number is written out to at most 37 digits. If that doesn't reach the fine one's
-  // last place, then the fine one is less than half of any digit that will be kept, and only its
-  // sign can affect the rounding.
+  // The coarse number is written out as far as a working allows. If that doesn't reach the fine
+  // one's last place, then the fine one is less than half of any digit that will be kept, and only
+  // its sign can affect the rounding.
   gap = coarse.exponent - fine.exponent
-  shift = min(gap, 37 - count_digits(coarse.coefficient.abs()))
+  shift = min(gap, max_working_digits - count_digits(coarse.coefficient.abs()))
   tail = if shift == gap { fine.coefficient } else { fine.coefficient.sign() }
   proof far_sum_rounds_alike(
     coarse.coefficient, fine.coefficient, gap, shift, tail, coarse.exponent, @precision,

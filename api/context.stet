@@ -27,6 +27,13 @@ pub fn Context.clear_inexact(edit self) {
   @is_inexact = false
 }
 
+// Whether a result is exact varies from one to the next, so a branch on it would be mispredicted.
+// `or` or `if` may compile to one, and `|` doesn't.
+inline fn Context.raise_flag_if(edit self, is_inexact: Bool) {
+  @is_inexact = @is_inexact | is_inexact
+}
+
+// Rounds it to the precision.
 inline fn Context.round_once(edit self, working: Working) -> Number fails Problem {
   proved require working.is_bounded()
   spec exact = figure(working.digits, working.exponent)
@@ -56,7 +63,7 @@ inline fn Context.accept(edit self, rounded: Rounded) -> Number fails Problem {
     near_edge(coefficient, exponent)
   }
 
-  @is_inexact = @is_inexact | is_inexact
+  @raise_flag_if(is_inexact)
   number
 }
 

@@ -20,7 +20,7 @@ pub inline fn Context.round(edit self, number: Number, places: Int) -> Number fa
       and Length.of(-places - number.exponent) is some(dropped) {
     (nearest, is_inexact) = rounding.drop_digits(number.coefficient.abs(), dropped)
     if nearest < power_of_ten(@precision) {
-      @is_inexact = @is_inexact | is_inexact
+      @raise_flag_if(is_inexact)
       coefficient = if number.coefficient < 0 { -nearest } else { nearest }
       proof paper.nearest_rounds(
         exact,
@@ -82,6 +82,6 @@ inline fn Context.round_to_places(
   )
   proof only_range_can_fail(exact, rounded.coefficient, places, @precision)
   number = Number.new(rounded.coefficient, rounded.exponent)
-  @is_inexact = @is_inexact | rounded.is_inexact
+  @raise_flag_if(rounded.is_inexact)
   number
 }

@@ -7,7 +7,7 @@ proof fn clear_of_edges(coefficient: Int, exponent: Int) {
   claim paper.is_in_range(coefficient, exponent)
 }
 
-// With the fine number reduced to its sign, the sum fits in 37 digits and rounds the same way.
+// With the fine number reduced to its sign, the sum fits in a working and rounds the same way.
 proof fn far_sum_rounds_alike(
   coarse: Coefficient,
   fine: Coefficient,
@@ -20,10 +20,10 @@ proof fn far_sum_rounds_alike(
   spec count = count_digits(size(coarse))
   spec short = pow10(shift) * coarse + tail
 
-  require coarse != 0, gap > 18, shift == min(gap, 37 - count)
+  require coarse != 0, gap > 18, shift == min(gap, max_working_digits - count)
   require tail == if shift == gap { fine } else { paper.order(fine, 0) }
 
-  claim size(short) < pow10(37)
+  claim size(short) < pow10(max_working_digits)
   claim shift == gap
     or paper.rounds_alike(
       figure(short, exponent - shift),
@@ -33,7 +33,7 @@ proof fn far_sum_rounds_alike(
 
   lead = size(coarse) * pow10(shift)
   pow10_of_sum(count, shift)
-  pow10_grows(count + shift, 37)
+  pow10_grows(count + shift, max_working_digits)
   pow10_grows(19, shift)
   prove size(pow10(shift) * coarse) == lead
   if shift < gap {

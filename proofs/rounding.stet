@@ -3,9 +3,9 @@
 part of rounding
 
 proof fn shortening_fits(magnitude: Int, dropped: Int, precision: Int) {
-  require precision >= 1, pow10(precision) <= magnitude < pow10(37)
+  require precision >= 1, pow10(precision) <= magnitude < pow10(max_working_digits)
   require digits.has_digits(magnitude, dropped + precision)
-  claim 1 <= dropped <= 37 - precision
+  claim 1 <= dropped <= max_working_digits - precision
 }
 
 // Making the last digit odd never carries.
@@ -44,18 +44,18 @@ proof fn padding_rounds(n: Int, exponent: Int, place: Int, precision: Int) {
 
 // These are the cases in which rounding to a coarser place needs no division.
 proof fn dropping_rounds(n: Int, exponent: Int, place: Int, precision: Int) {
-  require place > exponent, 1 <= precision <= 18, 0 < size(n) < pow10(37)
+  require place > exponent, 1 <= precision <= 18, 0 < size(n) < pow10(max_working_digits)
 
   spec x = figure(n, exponent)
   spec dropped = place - exponent
-  claim if dropped > 37 or (dropped > 18 and size(n) < pow10(18)) {
+  claim if dropped > max_working_digits or (dropped > 18 and size(n) < pow10(18)) {
     x.rounds_to(0, place) and not x.equals(0, place)
   }
 
   claim if size(n) >= pow10(18) * pow10(dropped) { x.reaches(place + precision, precision) }
 
   unit = pow10(dropped)
-  if dropped > 37 { pow10_grows(38, dropped) }
+  if dropped > max_working_digits { pow10_grows(max_working_digits + 1, dropped) }
   if dropped > 18 { pow10_grows(19, dropped) }
   if 2 * size(n) < unit { paper.nearest_rounds(x, size(n), unit, place, 0) }
   pow10_grows(precision, 18)
