@@ -31,9 +31,38 @@ pub proof fn printed_is_plain(number: Number) {
   if number.coefficient != 0 { notation.no_leading_zero(size(number.coefficient)) }
 }
 
+// A total of readings from one balance is exact for as long as the precision has room for it. That
+// checks what `paper.sum` and `has_answer` say of an exact sum.
+internal fn equal_places_add_exactly(edit context: Context, a: Number, b: Number) -> Number {
+  spec sum = a.coefficient + b.coefficient
+  proved require a.exponent == b.exponent, size(sum) < pow10(context.precision)
+
+  // With such an exponent, any 18 digits are in range.
+  proved require -999 <= a.exponent <= 982
+  claim succeeds and result.coefficient == sum and result.exponent == a.exponent
+  claim context.is_inexact == old context.is_inexact
+
+  spec x = paper.sum(a.coefficient, a.exponent, b.coefficient, b.exponent)
+
+  // The plain sum is a right answer, and there's only one.
+  prove x.has_answer(sum, a.exponent, context.precision) and x.equals(sum, a.exponent)
+  proof paper.answer_range(x, sum, a.exponent, context.precision)
+
+  total = context.add(a, b)
+  proof if sum != 0 {
+    if total.exponent <= a.exponent {
+      only_one_answer(x, total.coefficient, total.exponent, sum, a.exponent, context.precision)
+    } else {
+      only_one_answer(x, sum, a.exponent, total.coefficient, total.exponent, context.precision)
+    }
+  }
+
+  total
+}
+
 // Dividing a product by one factor gives back the other, with no zero made up or lost. That checks
 // what `paper.quotient` says of zeros. It leaves out 6 / 0.02, which is 300 and not 3e2.
-internal fn other_factor(
+internal fn dividing_back_gives_other_factor(
   product: Number,
   factor: Number,
   other: Number,

@@ -15,17 +15,6 @@ pub inline fn Context.add(edit self, a: Number, b: Number) -> Number fails Probl
   claim if succeeds { @has_answered(exact, result, old self) }
   claim if fails problem { @has_refused(exact, problem, old self) }
 
-  // A total of readings from one balance is exact for as long as the precision has room for it.
-  spec sum = a.coefficient + b.coefficient
-  claim if a.exponent == b.exponent
-      and -900 <= a.exponent <= 900
-      and max(sum, -sum) < pow10(@precision) {
-    succeeds
-      and result.coefficient == sum
-      and result.exponent == a.exponent
-      and @is_inexact == old @is_inexact
-  }
-
   limit = power_of_ten(@precision)
   exponent = min(a.exponent, b.exponent)
   if aligned(a, b) is some((left, right))

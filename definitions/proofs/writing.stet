@@ -45,7 +45,7 @@ pub proof fn point_divides(magnitude: Int, places: Int, whole: Int, fraction: In
     }
 
   count = length(whole)
-  if whole == 0 {} else {
+  if whole > 0 {
     pow10_of_sum(count, places)
     paper.length_is(magnitude, count + places)
   }
