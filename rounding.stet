@@ -51,7 +51,6 @@ fn shorten(working: Working, precision: Precision) -> Rounded {
   spec signed = if working.digits < 0 { -magnitude } else { magnitude }
   proof if dropped > 18 {
     cut_is_shorter(size(working.digits), magnitude, dropped - 18, 17 + precision)
-    pow10_grows(precision + 1, 17 + precision)
     paper.worked_with_sign(working.digits, working.exponent, magnitude, kept.exponent, precision)
     paper.worked_rounds_alike(
       figure(working.digits, working.exponent),

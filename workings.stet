@@ -42,8 +42,6 @@ internal inline fn Working.cut_short(self, count: Int) -> Working {
     if precision >= 1 and result.digits >= pow10(precision + 1) {
       figure(@digits, @exponent).is_worked_to(result.digits, result.exponent, precision)
     }
-  } by {
-    cut_is_worked(@digits, @exponent, count, result.digits, precision)
   }
 
   claim never panics

@@ -36,7 +36,6 @@ proof fn padding_rounds(n: Int, exponent: Int, place: Int, precision: Int) {
   paper.rounded_reaches(x, padded, place, precision)
   if zeros < precision {
     pow10_of_sum(precision - zeros, zeros)
-    scaling_keeps_order(size(n), pow10(precision - zeros), pow10(zeros))
   } else {
     pow10_grows(precision, zeros)
   }
@@ -54,15 +53,11 @@ proof fn dropping_rounds(n: Int, exponent: Int, place: Int, precision: Int) {
 
   claim if size(n) >= pow10(18) * pow10(dropped) { x.reaches(place + precision, precision) }
 
-  unit = pow10(dropped)
   if dropped > max_working_digits { pow10_grows(max_working_digits + 1, dropped) }
   if dropped > 18 { pow10_grows(19, dropped) }
-  if 2 * size(n) < unit { paper.nearest_rounds(x, size(n), unit, place, 0) }
-  pow10_grows(precision, 18)
-  scaling_keeps_order(pow10(precision), pow10(18), unit)
-  paper.against_fraction(x, size(n), unit, place, 10 * pow10(precision) - 5, 1)
 }
 
+// The nearest whole number of units is the answer, unless the precision has no room for it.
 proof fn nearest_fits(n: Int, exponent: Int, place: Int, precision: Int, nearest: Int) {
   require place > exponent, precision >= 1
   require nearest >= 0, is_nearest(nearest, size(n), pow10(place - exponent))
@@ -72,7 +67,4 @@ proof fn nearest_fits(n: Int, exponent: Int, place: Int, precision: Int, nearest
   spec signed = if n < 0 { -nearest } else { nearest }
   claim x.rounds_to(signed, place) and x.equals(signed, place) == (size(n) == nearest * unit)
   claim x.reaches(place + precision, precision) == (nearest >= pow10(precision))
-
-  paper.nearest_rounds(x, size(n), unit, place, signed)
-  paper.rounded_reaches(x, signed, place, precision)
 }

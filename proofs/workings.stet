@@ -2,19 +2,6 @@
 
 part of workings
 
-proof fn cut_is_worked(long: Int, exponent: Int, count: Int, short: Int, precision: Int) {
-  spec unit = pow10(count)
-
-  require long >= 0, count >= 1
-  require short == long / unit + Int(long % unit != 0 and long / unit % 2 == 0)
-
-  claim if precision >= 1 and short >= pow10(precision + 1) {
-    figure(long, exponent).is_worked_to(short, exponent + count, precision)
-  }
-
-  paper.figure_is_worked(long, exponent, short, exponent + count)
-}
-
 // The first 20 digits of a whole number stand for it, however many more are written on its end.
 internal proof fn worked_on(long: Int, exponent: Int, working: Working, digit: u8) {
   require long >= 0, digit <= 9, working.digits < pow10(20), exponent <= working.exponent < 1 << 60

@@ -38,9 +38,6 @@ pub proof fn worked_with_sign(
 
   spec signed = if long < 0 { -magnitude } else { magnitude }
   claim figure(long, exponent).is_worked_to(signed, place, precision)
-
-  figure_is_worked(size(long), exponent, magnitude, place)
-  figure_is_worked(long, exponent, magnitude, place)
 }
 
 // Unless the working is all of a plain figure, neither fits in a Number.
@@ -51,13 +48,9 @@ pub proof fn worked_is_whole_or_long(long: Int, exponent: Int, digits: Int, plac
 
   x = figure(long, exponent)
   n = size(digits)
-  if place >= exponent {
-    figure_is_worked(long, exponent, digits, place)
-  } else {
+  if place < exponent {
     against_at(x, n - 1, place, place)
     against_at(x, n, place, place)
-    against_at(x, n + 1, place, place)
-    prove size(long) * pow10(exponent - place) == 10 * (size(long) * pow10(exponent - place - 1))
   }
 }
 
