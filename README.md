@@ -1,29 +1,58 @@
 # assay
-Decimal floating-point arithmetic for laboratory weighings. It gets the figures that a technician would get on paper: trailing zeros are kept, each operation is rounded once with ties going to the even digit, and a flag says whether rounding has changed a value. A series gives the mean and spread of replicates in the same way.
+This package does decimal arithmetic for an assay laboratory, so that your program gets the figures that a technician would get on paper. It keeps trailing zeros, so 2.50 plus 1.20 is 3.70. It rounds each operation once, with a tie going to the even digit, and a flag tells you whether rounding has changed a value. It gives the mean and the spread of replicates in the same way.
 
-Add it to your project with `stet add PATH/TO/THIS/FOLDER lab/assay`.
+Its answers are proved for every input. Its speed is only tested, and so is our definition of a right answer. [The last section](#whats-proved-and-whats-only-tested) has the details.
+
+## Your first assay
+Make a program, and add this package to it:
+
+```sh
+stet new fineness tool empty
+cd fineness
+stet add PATH/TO/THIS/FOLDER lab/assay
+```
+
+Put this in src/main.stet. It takes the tare off a gross weight, and gives the bead's share of the sample in parts per thousand.
 
 ```stet
 import lab/assay { Context, Number }
 
 fn main() {
-  var context = Context.new(9)  // Results have at most nine significant digits.
+  var context = Context.new(12)  // Each result keeps up to 12 significant digits.
 
-  total = context.add(Number.parse("2.50"), Number.parse("1.20"))
-  Console.print("{total} {context.is_inexact}")  // 3.70 false
+  // These are in grams, as the balance printed them.
+  gross = Number.parse("15.2384")
+  tare = Number.parse("14.9871")
+  bead = Number.parse("0.14712")
 
-  share = context.divide(total, Number.parse("3"))
-  Console.print("{share} {context.round(share, 2)} {context.is_inexact}")  // 1.23333333 1.23 true
-  context.clear_inexact()
+  sample = context.subtract(gross, tare)
+  Console.print("sample {sample} g, rounded: {context.is_inexact}")
 
-  _ = context.divide(total, assay.zero) catch problem {
-    Console.print("{problem}")  // division by zero
-    return
-  }
+  ratio = context.divide(bead, sample)
+  per_thousand = context.multiply(ratio, Number.parse("1000"))
+  fineness = context.round(per_thousand, 1)
+  Console.print("fineness {fineness}, from {per_thousand}, rounded: {context.is_inexact}")
 }
 ```
 
-demo/main.stet is a small worksheet to start from. Build and run it with `stet build demo/main.stet -o tmp/demo && tmp/demo`.
+Then run it:
+
+```sh
+stet run
+```
+
+It prints:
+
+```text
+sample 0.2513 g, rounded: false
+fineness 585.4, from 585.435734182, rounded: true
+```
+
+**Each step rounds, so choose a precision with digits to spare.** The ratio is rounded to the precision before the fineness is rounded to one place. With a bead of 0.14740, a precision of 12 gives the right 586.5. A precision of 5 first rounds the ratio to 0.58655, and so gives 586.6.
+
+A mistyped weight or an empty sample makes a call fail, which ends this program with a message such as `division by zero`. To handle that yourself, follow the call with `catch problem { … }`.
+
+demo/main.stet is a longer worksheet, with several assays and their replicates. To run it from this package's folder, use `stet run demo/main.stet`.
 
 ## Calls
 | Call | What it does |
@@ -132,39 +161,43 @@ A standard deviation takes about 10 µs, however many readings it has, and the o
 
 To time Wasm, use `stet run --wasm --release`. Without `--release` it's a development build, which is about five times slower.
 
-## What's proved, and what's tested
-Proved, for every input:
-- **Answers.** `add`, `subtract`, `multiply`, `divide` and `context.parse` give the true value rounded once to the precision, with a tie going to the even digit, and with the zeros that are described above. No figure that fits the precision is nearer.
-- **Dividing back.** If a product kept all of its digits and zeros, dividing it by one factor at the same precision gives the other, with the same zeros: 3.0000 / 1.20 is 2.50. A flag that's down isn't enough, since dropping zeros doesn't raise it. The proof leaves out a factor such as 3e2 that comes back written out as 300.
-- **`round`** gives the nearest figure that has exactly the places asked for, and the even one in a tie. It fits the precision too.
-- **The flag** starts down, and goes up exactly when an answer differs from the true value. Only `clear_inexact` lowers it, and a call that fails doesn't change it. No call changes your precision.
-- **`compare`** orders any two numbers by their true values.
-- **Reading.** `Number.parse` and `Number.new` keep exactly the digits and places that they're given. Both parses report `malformed` for all text that isn't a number, and for no other.
-- **Printing.** Interpolation and `print_to` write the same text, and `Number.parse` reads it back with the same digits and trailing zeros, so nothing is rounded. Unless the number stops short of the units, that text is a plain figure with all of its places.
-- **Errors.** A call fails exactly when its answer is out of range, has too many digits, or has a zero divisor or malformed text, and it names that problem. Every Number is in range.
-- **No crashes.** Arithmetic, comparing, reading, printing and `Number.new` always finish, and never panic.
-- In a native build, adding, subtracting, multiplying, dividing, rounding and comparing never allocate. The compiler checks that for this package, and doesn't check it again in your program.
+## What's proved, and what's only tested
+A test tries some inputs, but a proof covers all of them. The package's rules are written beside its code as *claims*, and Stet's prover checks that no input can break one. To check them again yourself, run `stet prove deps` in your program's folder.
 
-Proved of a series, for every list of readings:
-- **Taking readings.** `add` and `join` take all that they're given, unless that would make too many readings or too many digits. Then they name that problem, and change nothing. They have no Context, so they can't touch a flag.
-- **The count, the lowest and the highest** are those of the readings, with the most places among equal ones.
-- **Figures.** The total, range, mean and standard deviation are the true values rounded once, to the precision or to the places asked for, with ties going to the even digit and with the zeros that are described above.
-- **The flag and errors.** The flag goes up exactly when the figure differs from the true value. A call fails exactly when there are too few readings, or the rounded figure is out of range or has too many digits. It names that problem, and changes nothing.
-- **Order.** Reordering, splitting or joining the same readings changes no figure, zero or flag.
-- **No crashes or allocation.** Every call finishes, and never panics. In a native build none allocates, so more readings take no more memory. Allocation is checked as it is for arithmetic.
+### Proved of numbers
+- **Each answer is rounded once.** `add`, `subtract`, `multiply`, `divide` and `context.parse` give the true value rounded to the precision, with a tie going to the even digit, and with [the zeros that are described above](#zeros). No figure that fits the precision is nearer. This is about one call, so a chain of calls can still round several times.
+- **`round` gives the nearest figure** that has exactly the places you asked for, and the even one in a tie. That figure fits the precision too.
+- **The flag tells you of every change.** It starts down, and goes up exactly when an answer differs from the true value. Only `clear_inexact` lowers it, and a call that fails doesn't change it. No call changes your precision.
+- **`compare` goes by value,** for any two numbers.
+- **Reading loses nothing.** `Number.parse` and `Number.new` keep exactly the digits and places that you give them. Both `Number.parse` and `context.parse` report `malformed` for all text that isn't a number, and for no other.
+- **Printing loses nothing.** Interpolation and `print_to` write the same text, and `Number.parse` reads it back with the same digits and trailing zeros. Unless the number stops short of the units, that text is a plain figure with all of its places.
+- **A call fails only when it has to.** That's exactly when its answer is out of range or has too many digits, its divisor is zero or its text is malformed, and it names that problem. Every Number is in range.
+- **Dividing undoes multiplying.** If a product kept all of its digits and zeros, dividing it by one factor at the same precision gives the other, with the same zeros: 3.0000 / 1.20 is 2.50. A flag that's down isn't enough, since dropping zeros doesn't raise it. The proof leaves out a factor such as 3e2 that comes back written out as 300.
+- **Nothing crashes or hangs.** Arithmetic, comparing, reading, printing and `Number.new` always finish, and never panic.
+- **Arithmetic allocates no memory** in a native build, and nor do rounding and comparing. The compiler checks that for this package, and doesn't check it again in your program.
 
-Where the proofs stop:
-- They rest on our own definitions of a right answer, of a written number and of a series' true figures, which are in definitions/. That these mean what a technician would is only tested. As a check, proved.stet shows that only one figure counts as the right answer. It also shows that no other figure is nearer, though that proof leaves out standard deviations.
-- In text, an exponent beyond ±2^56 is read as that limit. No text has enough digits for that to change an answer, but this isn't proved.
-- They trust the compiler and std, and don't cover running out of memory while printing.
-- A precision outside 1 to 18 panics, whether you give it to `Context.new` or set it later. If it's a literal, it doesn't compile. `Precision.of(n)` returns none for it instead.
-- The build keeps some run-time guards that the proofs show can't fail, and Stet lists those as unproved in a program that imports the package. `stet prove deps` proves the claims there.
+### Proved of a series
+- **No reading is lost.** `add` and `join` take all that you give them, unless that would make too many readings or too many digits. Then they name that problem, and change nothing. They have no Context, so they can't touch a flag.
+- **The count, the lowest and the highest are those of your readings.** Among equal readings, you get the one with the most places.
+- **Each figure is rounded once.** The total, range, mean and standard deviation are the true values rounded to the precision or to the places you asked for, with a tie going to the even digit, and with the zeros that are described above.
+- **The flag and the errors work as they do for numbers.** The flag goes up exactly when the figure differs from the true value. A call fails exactly when there are too few readings, or the rounded figure is out of range or has too many digits. It names that problem, and changes nothing.
+- **Order doesn't matter.** Reordering, splitting or joining the same readings changes no figure, zero or flag.
+- **Nothing crashes, hangs or grows.** Every call finishes, and never panics. In a native build none allocates, so more readings take no more memory. Allocation is checked as it is for arithmetic.
 
-Only tested:
-- Each operation's result, zeros, flag and errors match a slow longhand version that uses big integers (test_support/longhand.tests), on inputs that favor ties, carries and the edges of the range. The five arithmetic operations, `compare` and `context.parse` also match Python's decimal module on 420,000 cases, allowing for the choices above. Their plain figures match its fixed-point format, character for character.
-- Reading and printing match plain versions at every length and position of the point, and on short texts of signs, points, digits and e's.
-- A series' figures, zeros, flag and errors match the longhand version, which keeps every reading. They also match Python's fractions and decimal modules on 60,000 cases, with counts of up to a billion.
-- Readings that fit in one series are never refused along the way, however they're shuffled and split.
-- A program that says `must not panic` can make every call (test/importer.sh).
-- Speed in a native build. bench/laboratory.stet and bench/arithmetic.stet give the figures that Python's decimal module gave, and the second does so within ten seconds. bench/replicates.stet has the same ten seconds for thirty million readings.
-- Long reports. Native, Wasm and JavaScript builds append the same characters, for numbers of either sign, every length and each exponent near the units. They take about as long to append to a text of 40 MB as to an empty one (test/long_report.py).
+### What the proofs don't cover
+- **A precision outside 1 to 18 panics,** whether you give it to `Context.new` or set it later. If it's a literal, it doesn't compile. Check one that comes from outside with `Precision.of(n)`, which returns none for it.
+- **Our definitions could be wrong.** The proofs show that the code agrees with our own definitions of a right answer, of a written number and of a series' true figures, which are in definitions/. That those mean what a technician would is only tested. As a check on them, proved.stet shows that only one figure counts as the right answer. It also shows that no other figure is nearer, though that proof leaves out standard deviations.
+- **An exponent of over 16 digits may be read as a smaller one.** In text, one beyond ±2^56 is taken as that limit. No text has enough digits for that to change an answer, but this isn't proved.
+- **The proofs trust Stet's compiler and standard library,** and don't cover running out of memory while printing.
+
+When you add the package, Stet says that it has unproved guards that could panic. Those are checks that the build still makes as it runs, and the proofs above show that they can't fail.
+
+### Only tested
+- **The answers match longhand.** Each operation's result, zeros, flag and errors are compared with a slow version that uses big integers (test_support/longhand.tests), on inputs that favor ties, carries and the edges of the range. So are a series' figures, for which that version keeps every reading.
+- **They match Python too.** The four operations, `round`, `compare` and `context.parse` agree with its decimal module on 420,000 cases, allowing for the choices above. A series agrees with its fractions and decimal modules on 60,000 cases, with counts of up to a billion. The plain figures match its fixed-point format, character for character.
+- **Reading and printing match plain versions** at every length and position of the point, and on short texts of signs, points, digits and e's.
+- **Readings that fit in one series are never refused along the way,** however they're shuffled and split.
+- **A program that says `must not panic` can make every call** (test/importer.sh).
+- **A native build is fast enough.** bench/arithmetic.stet has ten seconds for ten million weighings, and bench/replicates.stet has the same for thirty million readings. The first of those and bench/laboratory.stet give the figures that Python's decimal module gave.
+- **A long report stays quick to write.** Native, Wasm and JavaScript builds append the same characters, for numbers of either sign, every length and each exponent near the units. They take about as long to append to a text of 40 MB as to an empty one (test/long_report.py).
+- **Your first assay runs as it's shown here** (test/readme.py).

@@ -23,6 +23,14 @@ test "an assay is rounded at each step, from its weighings to a fineness" {
   expect "{context.round(per_thousand, 1)}" == "585.4"
 }
 
+// README.md gives this example.
+test "a precision with no digits to spare can round a fineness twice" {
+  (precision, fineness) = each((12, "586.5"), (5, "586.6"))
+  var context = Context.new(precision)
+  ratio = context.divide(Number.parse("0.14740"), Number.parse("0.2513"))
+  expect "{context.round(context.multiply(ratio, Number.parse("1000")), 1)}" == fineness
+}
+
 test "the flag stays up until it's cleared" {
   var context = Context.new(2)
   one = Number.parse("1")
