@@ -96,8 +96,9 @@ pub inline fn count_digits(magnitude: Magnitude) -> Length {
   if magnitude < lengths.least[zeros] { shorter } else { longer }
 }
 
-// It's quicker than counting them. The first test spares JavaScript a power that's a BigInt.
-pub inline fn has_at_most(magnitude: Magnitude, count: Length) -> Bool {
+// Whether it has at most that many digits, which is quicker than counting them. The first test
+// spares JavaScript a power that's a BigInt.
+pub inline fn has_at_most(magnitude: Int, count: Length) -> Bool {
   claim result == (magnitude < pow10(count))
 
   (count > 15 and magnitude < 1_000_000_000_000_000) or magnitude < power_of_ten(count)

@@ -41,23 +41,21 @@ fn shorten(working: Working, precision: Precision) -> Rounded {
   claim result.answers(figure(working.digits, working.exponent), precision)
   claim never panics
 
-  // One hardware division can drop 18 digits, so any beyond those are cut off first.
-  var kept = Working { ..working, digits: working.digits.abs() }
-  dropped = count_wide_digits(kept.digits) - precision
-  proof shortening_fits(kept.digits, dropped, precision)
-  if dropped > 18 { kept = kept.cut_short(dropped - 18) }
+  var magnitude = working.digits.abs()
+  dropped = count_wide_digits(magnitude) - precision
+  proof shortening_fits(magnitude, dropped, precision)
 
-  magnitude = kept.digits
+  // One hardware division can drop 18 digits, so any beyond those are cut off first.
+  if dropped > 18 {
+    magnitude = Working { ..working, digits: magnitude }.cut_short(dropped - 18).digits
+  }
+
+  spec exponent = working.exponent + max(dropped - 18, 0)
   spec signed = if working.digits < 0 { -magnitude } else { magnitude }
   proof if dropped > 18 {
     cut_is_shorter(size(working.digits), magnitude, dropped - 18, 17 + precision)
-    paper.worked_with_sign(working.digits, working.exponent, magnitude, kept.exponent, precision)
-    paper.worked_rounds_alike(
-      figure(working.digits, working.exponent),
-      signed,
-      kept.exponent,
-      precision,
-    )
+    paper.worked_with_sign(working.digits, working.exponent, magnitude, exponent, precision)
+    paper.worked_rounds_alike(figure(working.digits, working.exponent), signed, exponent, precision)
   }
 
   unit = power_of_ten(min(dropped, 18))
@@ -72,7 +70,7 @@ fn shorten(working: Working, precision: Precision) -> Rounded {
   prove 2 * (unit >> 1) == unit
   place = working.exponent + dropped
   proof paper.nearest_is_answer(
-    figure(signed, kept.exponent),
+    figure(signed, exponent),
     magnitude,
     unit,
     place,
@@ -117,7 +115,7 @@ internal inline fn to_place(working: Working, place: Int, precision: Precision) 
 
   if place <= exponent {
     proof padding_rounds(digits, exponent, place, precision)
-    if place <= exponent - precision or not is_short(digits) { return none }
+    if place <= exponent - precision or not fits_an_int(digits) { return none }
     zeros = exponent - place
     if not has_at_most(Int(digits).abs(), precision - zeros) { return none }
     coefficient = Int(digits) * power_of_ten(zeros)
@@ -146,6 +144,9 @@ const coefficient_limit = 10.pow(max_precision)
 
 // Arithmetic on an i128 takes twice as long, and a Number's digits never need it.
 inline fn is_short(digits: i128) -> Bool { -coefficient_limit < digits < coefficient_limit }
+
+// For a Number's digits this looser test costs even less, which shows when adding zeros.
+inline fn fits_an_int(digits: i128) -> Bool { Int.min_value() < digits <= Int.max_value() }
 
 // Returns magnitude / unit, rounded, and whether that's inexact. `drop_digits` gives the same, but
 // in JavaScript its reciprocal takes longer than dividing.

@@ -184,6 +184,18 @@ test "errors at a place go by the rounded figure" {
   expect series_of("99 100").gives_to(:mean, 0, precision: 2) == "too_many_digits"
 }
 
+test "a total at either end of an Int is too long to pad" {
+  series = series_of(
+    each(
+      "-9223372036854775e3 -808",
+      "-9223372036854775e3 -807",
+      "9223372036854775e3 807",
+      "9223372036854775e3 808",
+    )
+  )
+  expect series.gives_to(:total, each(0, 1), precision: 18) == "too_many_digits"
+}
+
 test "any number of places can be asked for" {
   expect series_of("1").gives_to(:mean, Int.max_value()) == "too_many_digits"
   expect series_of("0").gives_to(:mean, Int.max_value()) == "underflow"
